@@ -1,0 +1,45 @@
+// Email addresses, in the one spelling that the suppression list knows them by.
+import unicode
+
+// An address in its normalized form.
+pub type Address = distinct Text where Str(it) == normalized(Str(it)), "isn't normalized"
+
+// Lowercases the domain, which is what follows the last @. Text without an @ has no domain.
+pub fn normalized(text: Str) -> Text {
+  claim every at in 0..text.size {
+    if text[at] == '@' and not text.bytes[at + 1..].has('@') {
+      result == text.bytes[..at + 1] + unicode.lowered(text.bytes[at + 1..])
+    }
+  }
+
+  claim if not text.has('@') { result == text }
+
+  at = text.find_last('@') else return text
+  text[..at + 1] + unicode.lower(text[at + 1..])
+}
+
+pub proof fn normalizing_twice_changes_nothing(text: Str) {
+  claim normalized(normalized(text)) == normalized(text)
+}
+
+pub fn normalize(text: Str) -> Address {
+  claim Str(result) == normalized(text)
+
+  Address(normalized(text))
+}
+
+// Whether this is one mailbox and nothing more, as in ann@example.com. A provider may deliver
+// "Ann <ann@example.com>" or "ann@example.com." to Ann too, though the list has neither spelling.
+pub fn is_plain(text: Str) -> Bool {
+  (local, some(domain)) = text.cut('@') else return false
+  not local.is_empty()
+    and not domain.has('@')
+    and domain.split('.').all(label => not label.is_empty())
+    and not text.chars.any(is_address_syntax)
+}
+
+// Whether this character may wrap an address, separate it from another or hide in it.
+fn is_address_syntax(c: Char) -> Bool {
+  c is ' ' | '<' | '>' | '(' | ')' | '[' | ']' | ',' | ';' | ':' | '"' | '\\'
+    or not unicode.is_printable(c)
+}

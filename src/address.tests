@@ -1,0 +1,44 @@
+test "the domain is lowercased and the local part is left alone" {
+  expect normalize("Ann.Lee+News@Example.COM") == "Ann.Lee+News@example.com"
+  expect normalize("JÖRG@BÜCHER.example") == "JÖRG@bücher.example"
+  expect normalize(`"A@B"@Example.com`) == `"A@B"@example.com`
+}
+
+test "text with no domain is left alone" {
+  expect normalize("") == ""
+  expect normalize("Ann") == "Ann"
+  expect normalize("Ann@") == "Ann@"
+}
+
+test "an Address can't hold another spelling" { expect Address.of("ann@Example.com") is none }
+
+test "any text can be normalized, and then stays as it is" (local: Text, domain: Text) {
+  once = normalize("{local}@{domain}")
+  expect Str(once).starts_with("{local}@")
+  expect normalize(Str(once)) == once
+}
+
+test "ordinary addresses are plain" {
+  expect is_plain(each("ann@example.com", "O'Neil+a.b@Example.COM", "jörg@bücher.example", "a@b"))
+}
+
+test "other ways to write a mailbox aren't plain" {
+  expect not is_plain(
+    each(
+      "",
+      "ann",
+      "@example.com",
+      "ann@",
+      "ann@example.com.",
+      "ann@@example.com",
+      " ann@example.com",
+      "ann@example.com\n",
+      "ann@example.com\u{a0}",
+      "ann@exam\u{200b}ple.com",
+      "<ann@example.com>",
+      "ann@example.com(Ann)",
+      "bob,ann@example.com",
+      `"ann"@example.com`,
+    )
+  )
+}
