@@ -1,0 +1,121 @@
+// What's known about one address, and the rules that decide whether it's suppressed.
+//
+// A history keeps each kind of evidence apart, and the reason is worked out from all of it. So
+// events may arrive late, twice or in any order, and lifting an unsubscribe uncovers what's below.
+
+const soft_bounce_limit = 3
+const soft_bounce_period = 24h * 30
+
+pub type EventKind = complaint | hard_bounce | unsubscribe | soft_bounce
+
+// Why an address is suppressed, strongest first.
+pub table Reason        | strength: Int | label: Str {
+  complaint             | 4             | "complaint"
+  hard_bounce           | 3             | "hard bounce"
+  unsubscribe           | 2             | "unsubscribe"
+  repeated_soft_bounces | 1             | "repeated soft bounces"
+}
+
+// Each optional time is that of the latest such event.
+pub data History {
+  complained_at: Moment? = none,
+  hard_bounced_at: Moment? = none,
+  unsubscribed_at: Moment? = none,
+  resubscribed_at: Moment? = none,
+  soft_bounces: List<Moment> = [],
+}
+
+// ## Reasons
+
+pub fn History.has(self, reason: Reason) -> Bool {
+  match reason {
+    :complaint => @complained_at is not none
+    :hard_bounce => @hard_bounced_at is not none
+    :unsubscribe => @unsubscribed_at is some(at) and not @has_resubscribed_after(at)
+    :repeated_soft_bounces => are_repeated(@soft_bounces)
+  }
+}
+
+// A tie goes to the unsubscribe, since mailing someone who has left is the worse mistake.
+fn History.has_resubscribed_after(self, at: Moment) -> Bool {
+  @resubscribed_at is some(resubscribed) and resubscribed > at
+}
+
+fn are_repeated(bounces: [Moment]) -> Bool {
+  bounces.any(first => {
+    bounces.count(at => first <= at <= first + soft_bounce_period) >= soft_bounce_limit
+  })
+}
+
+// Returns the reason that takes precedence, or none if the address isn't suppressed.
+pub fn History.reason(self) -> Reason? {
+  claim (result is :complaint) == @has(:complaint)
+  claim (result is :hard_bounce) == (@has(:hard_bounce) and not @has(:complaint))
+  claim (result is :unsubscribe)
+    == (@has(:unsubscribe) and not @has(:hard_bounce) and not @has(:complaint))
+  claim (result is none) == not Reason.all.any(reason => @has(reason))
+
+  Reason.all.first_where(reason => @has(reason))
+}
+
+spec fn strength(reason: Reason?) -> Int {
+  if reason is some(known) { known.strength } else { 0 }
+}
+
+// ## Changes
+
+// Whether the history takes account of this event.
+pub spec fn History.includes(self, kind: EventKind, at: Moment) -> Bool {
+  match kind {
+    :complaint => @complained_at is some(latest) and latest >= at
+    :hard_bounce => @hard_bounced_at is some(latest) and latest >= at
+    :unsubscribe => @unsubscribed_at is some(latest) and latest >= at
+    :soft_bounce => @soft_bounces.has(at)
+  }
+}
+
+// Adds an event. Soft bounces at the same instant count as one, since a feed may repeat an event.
+pub fn History.merge(edit self, kind: EventKind, at: Moment) {
+  claim @includes(kind, at)
+  claim every other: EventKind {
+    every then: Moment {
+      if (old self).includes(other, then) { @includes(other, then) }
+    }
+  }
+
+  claim @resubscribed_at == old @resubscribed_at
+
+  // A complaint is never lowered, and nor is any other reason.
+  claim if (old self).reason() is :complaint { @reason() is :complaint }
+  claim strength(@reason()) >= strength((old self).reason())
+
+  // Nobody is left unsuppressed who has complained, bounced hard, or left and not come back.
+  claim if kind is :complaint { @reason() is :complaint }
+  claim if kind is :hard_bounce { @reason() is :complaint | :hard_bounce }
+  claim if kind is :unsubscribe and @reason() is none {
+    @resubscribed_at is some(resubscribed) and resubscribed > at
+  }
+
+  match kind {
+    :complaint => @complained_at = latest(@complained_at, at)
+    :hard_bounce => @hard_bounced_at = latest(@hard_bounced_at, at)
+    :unsubscribe => @unsubscribed_at = latest(@unsubscribed_at, at)
+    :soft_bounce => if not @soft_bounces.has(at) { @soft_bounces.push(at) }
+  }
+}
+
+// Records that the person signed up again. That's kept even if they aren't unsubscribed, since
+// their earlier unsubscribe may not have been pulled yet.
+pub fn History.resubscribe(edit self, at: Moment) {
+  claim every reason: Reason {
+    reason is :unsubscribe or @has(reason) == (old self).has(reason)
+  }
+
+  claim @has(:unsubscribe)
+    == ((old self).has(:unsubscribe) and @unsubscribed_at is some(left) and left >= at)
+  claim self == History { ..old self, resubscribed_at: @resubscribed_at }
+
+  @resubscribed_at = latest(@resubscribed_at, at)
+}
+
+fn latest(known: Moment?, at: Moment) -> Moment { max(known else at, at) }
