@@ -1,0 +1,51 @@
+// The suppression list: a history for each normalized address.
+import json { Json }
+import ./address { Address }
+import ./history { EventKind, History }
+
+pub data Event { kind: EventKind, address: Address, at: Moment }
+
+pub type Suppressions { histories: Map<Address, History> = Map() }
+pub Suppressions is Json
+
+pub fn Suppressions.new() -> Suppressions { Suppressions {} }
+
+pub fn Suppressions.history(self, of: Address) -> History { @histories.get(of) else History {} }
+
+pub fn Suppressions.suppresses(self, recipient: Address) -> Bool {
+  @history(recipient).reason() is not none
+}
+
+// Whether the list takes account of this event.
+pub spec fn Suppressions.includes(self, event: Event) -> Bool {
+  @history(event.address).includes(event.kind, event.at)
+}
+
+pub fn Suppressions.merge(edit self, event: Event) {
+  claim @includes(event)
+  claim every earlier: Event {
+    if (old self).includes(earlier) { @includes(earlier) }
+  }
+
+  claim every other: Address {
+    other == event.address or @history(other) == (old self).history(other)
+  }
+
+  claim if (old self).history(event.address).reason() is :complaint {
+    @history(event.address).reason() is :complaint
+  }
+
+  @histories.get_or_insert(event.address, History {}).merge(event.kind, event.at)
+}
+
+pub fn Suppressions.resubscribe(edit self, person: Address, at: Moment) {
+  claim every other: Address {
+    other == person or @history(other) == (old self).history(other)
+  }
+
+  claim every reason: history.Reason {
+    reason is :unsubscribe or @history(person).has(reason) == (old self).history(person).has(reason)
+  }
+
+  @histories.get_or_insert(person, History {}).resubscribe(at)
+}
