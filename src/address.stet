@@ -38,6 +38,12 @@ pub fn is_plain(text: Str) -> Bool {
     and not text.chars.any(is_address_syntax)
 }
 
+// Returns the mailbox in a spelling such as "Ann <ann@example.com>", which bounce reports use.
+pub fn unwrapped(text: Str) -> Str {
+  bracketed = unicode.trim(text).strip_suffix(">")?.cut_last('<').1
+  unicode.trim(bracketed else text).trim_suffix(".")
+}
+
 // Whether this character may wrap an address, separate it from another or hide in it.
 fn is_address_syntax(c: Char) -> Bool {
   c is ' ' | '<' | '>' | '(' | ')' | '[' | ']' | ',' | ';' | ':' | '"' | '\\'

@@ -42,3 +42,14 @@ test "other ways to write a mailbox aren't plain" {
     )
   )
 }
+
+test "a wrapped address is unwrapped" {
+  wrapped = each(
+    "Ann@example.com",
+    " Ann@example.com\r\n",
+    "<Ann@example.com>",
+    "Ann Lee <Ann@example.com> ",
+    "Ann@example.com.",
+  )
+  expect unwrapped(wrapped) == "Ann@example.com"
+}

@@ -1,0 +1,40 @@
+import error
+
+// Returns the page that's read from this reply, and the address that was asked for.
+fn fetch(cursor: Str, reply: Str) -> (Page, Text) {
+  var http = web.FakeHttp { replies: [web.reply(200, reply)] }
+  api = web.Client { site: web.site("https://mail.example/v1") }
+  page = with Http = edit http { fetch_page(api, cursor) }
+  (page, http.sent[0].url)
+}
+
+fn page_of(event: Str) -> Text { `{"cursor":"c1","has_more":true,"events":[` + event + "]\}" }
+
+test "an event's address is unwrapped and normalized" {
+  reported = `{"type":"hard_bounce","address":"<Ann@EXAMPLE.com>","at":"1970-01-01T02:00:00+01:00"}`
+  event = Event { kind: :hard_bounce, address: "Ann@example.com", at: Moment.epoch() + 1h }
+  expect fetch("", page_of(reported)).0 == Page { events: [event], cursor: "c1", has_more: true }
+}
+
+test "an address that makes no sense doesn't stop the feed" {
+  reported = `{"type":"unsubscribe","address":"no thanks","at":"2027-01-01T00:00:00Z","extra":1}`
+  expect fetch("", page_of(reported)).0.events.size == 1
+}
+
+test "a cursor is passed back as it came" {
+  expect fetch("", page_of("")).1 == "https://mail.example/v1/events"
+  expect fetch("a&b=/ c", page_of("")).1 == "https://mail.example/v1/events?after=a%26b%3D%2F%20c"
+  expect fetch("..", page_of("")).1 == "https://mail.example/v1/events?after=.."
+}
+
+test "a page that can't be understood in full is refused" {
+  reply = each(
+    "\{\}",
+    "<html>",
+    `{"events":[],"cursor":"c1"}`,
+    page_of(`{"type":"spam_report","address":"ann@example.com","at":"2027-01-01T00:00:00Z"}`),
+    page_of(`{"type":"complaint","address":"ann@example.com","at":"yesterday"}`),
+    page_of(`{"type":"complaint","at":"2027-01-01T00:00:00Z"}`),
+  )
+  expect fetch("", reply) fails error.Error { .. }
+}
