@@ -1,3 +1,4 @@
+// syncer [--data DIR] sync [--rate N]
 // syncer [--data DIR] why ADDRESS
 // syncer [--data DIR] lift ADDRESS [--at TIME]
 import cli
@@ -5,7 +6,9 @@ import io
 import time
 import ./address { Address }
 import ./explain { explain }
+import ./services
 import ./store
+import ./sync
 
 // Keeps a suppression list, and holds back mail to the addresses on it.
 data Options {
@@ -14,8 +17,13 @@ data Options {
 }
 
 type Command =
+  | sync(Sync)                         // pull new events
   | why(address: PlainAddress)         // list why an address is suppressed
   | lift(address: PlainAddress, Lift)  // lift an unsubscribe, for someone who signed up again
+
+data Sync {
+  rate: services.Rate = 600,  // make at most N calls a minute to the provider
+}
 
 data Lift {
   at: time.Timestamp?,  // when they signed up, as in 2027-03-01T09:00:00Z (default: now)
@@ -24,9 +32,16 @@ data Lift {
 type PlainAddress = Text where address.is_plain(it), "must be like ann@example.com"
 
 Options is cli.Cli { folder as "--data DIR", command as "COMMAND" }
+Sync is cli.Cli { rate as "--rate N" }
 Lift is cli.Cli { at as "--at TIME" }
 
-type Refusal = no_list | future_sign_up
+type Refusal = no_list | future_sign_up | bad_setting(LogLine)
+
+fn run_sync(folder: Path, rate: services.Rate) -> u8 {
+  servers = services.from_env(rate) catch e { fail Refusal.bad_setting("{e}") }
+  sync.sync(folder, servers)
+  0
+}
 
 // An operator who names the wrong folder mustn't be told that nobody is suppressed.
 fn load_existing(folder: Path) -> store.State { store.load(folder) else fail Refusal.no_list }
@@ -53,6 +68,7 @@ fn lift(folder: Path, person: Address, signed_up_at: Moment) -> u8 {
 fn run(options: Options) -> u8 {
   folder: Path = if options.folder is some(named) { named.path() } else { "data" }
   match options.command {
+    :sync(given) => run_sync(folder, given.rate)
     :why(text) => why(folder, address.normalize(text))
     :lift(text, given) => lift(folder, address.normalize(text), given.at?.moment() else Clock.now())
   }
@@ -64,8 +80,10 @@ fn main() -> u8 {
     match failure {
       Refusal(:no_list) => io.report(2, "syncer: the data folder has no suppression list yet")
       Refusal(:future_sign_up) => io.report(2, "syncer: --at is in the future")
+      Refusal(:bad_setting(line)) => io.report(2, "syncer: {line}")
       store.DamagedList(e) => io.report(2, "syncer: suppressions.json is damaged: {e.reason}")
       io.Error(e) => io.report(2, "syncer: {e}")
+      sync.FeedFailure(e) => io.report(3, "syncer: {e}")
     }
   }
 }

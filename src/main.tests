@@ -1,5 +1,7 @@
 // These tests run the real main on a simulated machine. Each begins on 2027-03-01 at 09:00 UTC.
+import json
 import server/scenarios {
+  Behavior, FakeResponse, PeerRequest, Peers, checkpoint, peer_address, set_peer, set_peer_behavior,
   CommandResult, check_all_or_nothing, check_concurrent, read_file, run_command, write_file,
 }
 
@@ -110,5 +112,125 @@ test "two commands at once act as if one ran after the other" {
   with_saved_list(() => {
     second = each("lift ann@example.com", "why bob@example.com")
     check_concurrent("lift bob@example.com", second, reads: both_explained)
+  })
+}
+
+// ## The fake services
+
+// `feeds` has each service's events, as JSON. They're served two to a page.
+shared type World { feeds: Map<Text, List<Text>> = Map() }
+
+World is Peers {
+  fn respond(edit self, request: PeerRequest) -> FakeResponse {
+    expect request.header("authorization") == "Bearer {request.peer}-token"
+    match request.route {
+      ["GET", "events"] => @feed_page(request)
+      else => FakeResponse { status: 404 }
+    }
+  }
+}
+
+with Peers = World {}
+
+fn World.feed_page(self, request: PeerRequest) -> FakeResponse {
+  events = @feeds.get(request.peer) else []
+  start = (request.query.get("after") else "0").to_int() else return FakeResponse { status: 400 }
+  end = min(start + 2, events.size)
+  page = json.object().raw_list("events", events[start..end])
+  FakeResponse { body: page.put("cursor", "{end}").put("has_more", end < events.size).finish() }
+}
+
+// Adds an event to a feed. It happened on that day of February.
+fn report(service: Str, kind: Str, recipient: Str, day: Int = 1) {
+  at = "2027-02-{day.zero_pad(2)}T00:00:00Z"
+  event = json.object().put("type", kind).put("address", recipient).put("at", at).finish()
+  Peers.feeds.get_or_insert(service, []).push(event)
+}
+
+fn with_services(files: [(Str, [u8])] = [], scene: fn()) {
+  settings: [Str] = [
+    "PROVIDER_URL={peer_address("provider")}",
+    "PROVIDER_TOKEN=provider-token",
+    "PREFERENCES_URL={peer_address("preferences")}",
+    "PREFERENCES_TOKEN=preferences-token",
+  ]
+  scenarios.run(main, autostart: false, settings: settings, files: files, scene)
+}
+
+fn is_suppressed(recipient: Str) -> Bool {
+  run = run_command("why {recipient}")
+  expect run.exit_code == 0
+  run.stdout.contains("is suppressed")
+}
+
+// ## Pulling
+
+test "sync merges every page of both feeds" {
+  with_services(() => {
+    for day in 1..=3 { report("provider", "soft_bounce", "cat@example.com", day) }
+    report("provider", "soft_bounce", "dan@example.com")
+    report("provider", "complaint", "ann@Example.COM")
+    report("preferences", "unsubscribe", "ann@example.com", 2)
+
+    expect run_command("sync") == CommandResult {}
+    expect is_suppressed("cat@example.com") and not is_suppressed("dan@example.com")
+    expect run_command("why ann@example.com").stdout == """
+      ann@example.com is suppressed:
+        complaint, last at 2027-02-01T00:00:00.000Z
+        unsubscribe, last at 2027-02-02T00:00:00.000Z
+
+      """
+  })
+}
+
+test "the next run goes on from where each feed ended" {
+  with_services(() => {
+    for day in 1..=5 { report("provider", "hard_bounce", "ann@example.com", day) }
+    expect run_command("sync").exit_code == 0
+
+    report("preferences", "unsubscribe", "bob@example.com")
+    since = checkpoint()
+    expect run_command("sync").exit_code == 0
+    expect since.outgoing_calls("GET /events?after=5").size == 1
+    expect since.outgoing_calls("GET").size == 2
+    expect is_suppressed("ann@example.com") and is_suppressed("bob@example.com")
+  })
+}
+
+test "an unsubscribe that's pulled after a lift counts only if it happened after the sign-up" {
+  with_services(() => {
+    expect run_command("sync").exit_code == 0
+    expect run_command("lift bob@example.com --at 2027-02-02T00:00:00Z").exit_code == 0
+
+    report("preferences", "unsubscribe", "bob@example.com", 1)
+    expect run_command("sync").exit_code == 0 and not is_suppressed("bob@example.com")
+
+    report("preferences", "unsubscribe", "bob@example.com", 3)
+    expect run_command("sync").exit_code == 0 and is_suppressed("bob@example.com")
+  })
+}
+
+test "what was pulled before a feed failed is kept" {
+  with_services(() => {
+    report("provider", "complaint", "ann@example.com")
+    set_peer("preferences", :status(each(401, 503)))
+    run = run_command("sync")
+    expect run.exit_code == 3 and run.stderr.contains("can't read the preference page's feed")
+    expect is_suppressed("ann@example.com")
+  })
+}
+
+test "a feed that never moves on is refused" {
+  with_services(() => {
+    set_peer_behavior("provider", Behavior { body: `{"events":[],"cursor":"0","has_more":true}` })
+    message = "syncer: the provider's feed has more, but its cursor doesn't move on\n"
+    expect run_command("sync") == CommandResult { exit_code: 3, stderr: message }
+  })
+}
+
+test "sync needs its settings" {
+  with_saved_list(() => {
+    run = run_command("sync")
+    expect run.exit_code == 2 and run.stderr.contains("PROVIDER_URL")
   })
 }

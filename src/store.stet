@@ -1,10 +1,31 @@
 // The data folder, and the file in it that holds the suppression list.
 import io
 import json { Json }
+import ./services { Source }
 import ./suppressions { Suppressions }
 
-pub data State { list: Suppressions = Suppressions.new() }
+// The cursors are saved with the list, so that a crash can't move one past an event that was lost.
+pub data State {
+  provider_cursor: Text = "",
+  preferences_cursor: Text = "",
+  list: Suppressions = Suppressions.new(),
+}
+
 pub State is Json { is_saved = true }
+
+pub fn State.cursor(self, source: Source) -> Str {
+  match source {
+    :provider => @provider_cursor
+    :preferences => @preferences_cursor
+  }
+}
+
+pub fn State.set_cursor(edit self, source: Source, cursor: Str) {
+  match source {
+    :provider => @provider_cursor = cursor
+    :preferences => @preferences_cursor = cursor
+  }
+}
 
 pub data DamagedList { reason: json.Error }
 

@@ -38,6 +38,15 @@ pub fn Suppressions.merge(edit self, event: Event) {
   @histories.get_or_insert(event.address, History {}).merge(event.kind, event.at)
 }
 
+pub fn Suppressions.merge_all(edit self, events: [Event]) {
+  claim every event in events { @includes(event) }
+  claim every earlier: Event {
+    if (old self).includes(earlier) { @includes(earlier) }
+  }
+
+  for event in events { @merge(event) }
+}
+
 pub fn Suppressions.resubscribe(edit self, person: Address, at: Moment) {
   claim every other: Address {
     other == person or @history(other) == (old self).history(other)

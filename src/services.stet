@@ -1,0 +1,44 @@
+// The two servers that the syncer calls, and how hard it tries them.
+import rate_limit
+import web
+
+pub table Source | feed_name: LogLine {
+  provider       | "the provider's feed"
+  preferences    | "the preference page's feed"
+}
+
+// The most calls that the provider takes in a minute.
+pub type Rate = Int where it >= 1
+
+pub data Services { provider: web.Client, preferences: web.Client }
+
+pub fn from_env(rate: Rate) -> Services {
+  Services.new(
+    web.from_env(url: "PROVIDER_URL", bearer: "PROVIDER_TOKEN"),
+    web.from_env(url: "PREFERENCES_URL", bearer: "PREFERENCES_TOKEN"),
+    rate,
+  )
+}
+
+pub fn Services.new(provider: web.Client, preferences: web.Client, rate: Rate) -> Services {
+  // Evenly spaced calls stay within the limit however the provider measures it. Pulls, sends and
+  // retries all count, since they go through one client.
+  max_rate = rate_limit.WindowLimit { n: 1, per: max(1m / rate, 1us) }
+  Services {
+    provider: web.Client { ..with_retries(provider), max_rate },
+    preferences: with_retries(preferences),
+  }
+}
+
+// The time limit keeps a long Retry-After from sending a batch that was filtered hours before.
+fn with_retries(api: web.Client) -> web.Client {
+  retry = web.Retry { statuses: [429, 500, 502, 503, 504], first_delay: 1s, time_limit: 3m }
+  web.Client { ..api, timeout: 30s, retry }
+}
+
+pub fn Services.client(self, source: Source) -> read web.Client {
+  match source {
+    :provider => @provider
+    :preferences => @preferences
+  }
+}
