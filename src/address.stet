@@ -4,6 +4,9 @@ import unicode
 // An address in its normalized form.
 pub type Address = distinct Text where Str(it) == normalized(Str(it)), "isn't normalized"
 
+// An address as a person or another program may give it.
+pub type Plain = Text where is_plain(it), "must be like ann@example.com"
+
 // Lowercases the domain, which is what follows the last @. Text without an @ has no domain.
 pub fn normalized(text: Str) -> Text {
   claim every at in 0..text.size {

@@ -17,9 +17,9 @@ data Options {
 }
 
 type Command =
-  | sync(Sync)                         // pull new events
-  | why(address: PlainAddress)         // list why an address is suppressed
-  | lift(address: PlainAddress, Lift)  // lift an unsubscribe, for someone who signed up again
+  | sync(Sync)                          // pull new events
+  | why(address: address.Plain)         // list why an address is suppressed
+  | lift(address: address.Plain, Lift)  // lift an unsubscribe, for someone who signed up again
 
 data Sync {
   rate: services.Rate = 600,  // make at most N calls a minute to the provider
@@ -28,8 +28,6 @@ data Sync {
 data Lift {
   at: time.Timestamp?,  // when they signed up, as in 2027-03-01T09:00:00Z (default: now)
 }
-
-type PlainAddress = Text where address.is_plain(it), "must be like ann@example.com"
 
 Options is cli.Cli { folder as "--data DIR", command as "COMMAND" }
 Sync is cli.Cli { rate as "--rate N" }

@@ -1,0 +1,34 @@
+// A batch of mail, and what's left of it once the suppressed addresses are taken out.
+import json { Json }
+import ./address { Address }
+import ./suppressions { Suppressions }
+
+pub data Batch { from: Text, subject: Text, body: Text, recipients: List<Address> }
+pub Batch is Json
+
+// A batch as it's written in the queue.
+data Queued { from: Text, subject: Text, body: Text, recipients: List<address.Plain> }
+Queued is Json
+
+// An unknown field is refused, since it may be a "cc" that the author expects to be sent.
+pub fn parse(bytes: [u8]) -> Batch {
+  Queued { from, subject, body, recipients } = json.decode_strict<Queued>(bytes)
+  Batch { from, subject, body, recipients: recipients.map(text => address.normalize(text)) }
+}
+
+pub fn Batch.filter(self, list: Suppressions) -> Batch {
+  // Nobody who is suppressed gets it.
+  claim every sent in result.recipients { not list.suppresses(sent) }
+
+  // Everyone else gets it, once, and nobody is added.
+  claim every queued in @recipients { list.suppresses(queued) or result.recipients.has(queued) }
+  claim every j in 0..result.recipients.size {
+    every i in 0..j { result.recipients[i] != result.recipients[j] }
+  }
+
+  claim every sent in result.recipients { @recipients.has(sent) }
+  claim result == Batch { ..self, recipients: result.recipients }
+
+  allowed = @recipients.filter(recipient => not list.suppresses(recipient))
+  Batch { ..self, recipients: Set.of(allowed).keys() }
+}
