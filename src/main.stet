@@ -17,7 +17,7 @@ data Options {
 }
 
 type Command =
-  | sync(Sync)                          // pull new events
+  | sync(Sync)                          // pull new events, and submit the queued batches
   | why(address: address.Plain)         // list why an address is suppressed
   | lift(address: address.Plain, Lift)  // lift an unsubscribe, for someone who signed up again
 
@@ -35,10 +35,11 @@ Lift is cli.Cli { at as "--at TIME" }
 
 type Refusal = no_list | future_sign_up | bad_setting(LogLine)
 
+// Exits with 1 if a batch stays in the queue.
 fn run_sync(folder: Path, rate: services.Rate) -> u8 {
   servers = services.from_env(rate) catch e { fail Refusal.bad_setting("{e}") }
-  sync.sync(folder, servers)
-  0
+  held = sync.sync(folder, servers)
+  if held > 0 { 1 } else { 0 }
 }
 
 // An operator who names the wrong folder mustn't be told that nobody is suppressed.

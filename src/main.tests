@@ -117,14 +117,17 @@ test "two commands at once act as if one ran after the other" {
 
 // ## The fake services
 
-// `feeds` has each service's events, as JSON. They're served two to a page.
-shared type World { feeds: Map<Text, List<Text>> = Map() }
+shared type World {
+  feeds: Map<Text, List<Text>> = Map(),  // each service's events as JSON, served two to a page
+  sent: Map<Text, List<Text>> = Map(),   // the recipients of each batch, by its idempotency key
+}
 
 World is Peers {
   fn respond(edit self, request: PeerRequest) -> FakeResponse {
     expect request.header("authorization") == "Bearer {request.peer}-token"
     match request.route {
       ["GET", "events"] => @feed_page(request)
+      ["POST", "batches"] if request.peer == "provider" => @send_batch(request)
       else => FakeResponse { status: 404 }
     }
   }
@@ -140,21 +143,57 @@ fn World.feed_page(self, request: PeerRequest) -> FakeResponse {
   FakeResponse { body: page.put("cursor", "{end}").put("has_more", end < events.size).finish() }
 }
 
-// Adds an event to a feed. It happened on that day of February.
-fn report(service: Str, kind: Str, recipient: Str, day: Int = 1) {
-  at = "2027-02-{day.zero_pad(2)}T00:00:00Z"
-  event = json.object().put("type", kind).put("address", recipient).put("at", at).finish()
-  Peers.feeds.get_or_insert(service, []).push(event)
+// Sends once for each key. Mail to gone@example.com bounces at once, and a batch with
+// refused@example.com is refused.
+fn World.send_batch(edit self, request: PeerRequest) -> FakeResponse {
+  key = request.header("idempotency-key") else return FakeResponse { status: 400 }
+  recipients = json.parse(request.body).at("recipients").decode<List<Text>>() catch _ {
+    return FakeResponse { status: 400 }
+  }
+
+  if recipients.is_empty() or recipients.has("refused@example.com") {
+    return FakeResponse { status: 422 }
+  }
+
+  if not @sent.has(key) {
+    @sent[key] = recipients
+    if recipients.has("gone@example.com") {
+      @feeds.get_or_insert("provider", []).push(event_json("hard_bounce", "gone@example.com", 1))
+    }
+  }
+
+  FakeResponse { status: 202 }
 }
 
-fn with_services(files: [(Str, [u8])] = [], scene: fn()) {
+fn event_json(kind: Str, recipient: Str, day: Int) -> Text {
+  at = "2027-02-{day.zero_pad(2)}T00:00:00Z"
+  json.object().put("type", kind).put("address", recipient).put("at", at).finish()
+}
+
+fn batch_json(recipients: [Text]) -> Text {
+  message = json.object().put("from", "news@team.example").put("subject", "Hi").put("body", "News")
+  message.raw_list("recipients", recipients.map(recipient => json.quote(recipient))).finish()
+}
+
+// Adds an event to a feed. It happened on that day of February.
+fn report(service: Str, kind: Str, recipient: Str, day: Int = 1) {
+  Peers.feeds.get_or_insert(service, []).push(event_json(kind, recipient, day))
+}
+
+fn enqueue(name: Str, recipients: [Text]) {
+  write_file("data/queue/{name}", batch_json(recipients))
+}
+
+fn is_queued(name: Str) -> Bool { read_file("data/queue/{name}") is not none }
+
+fn with_services(scene: fn()) {
   settings: [Str] = [
     "PROVIDER_URL={peer_address("provider")}",
     "PROVIDER_TOKEN=provider-token",
     "PREFERENCES_URL={peer_address("preferences")}",
     "PREFERENCES_TOKEN=preferences-token",
   ]
-  scenarios.run(main, autostart: false, settings: settings, files: files, scene)
+  scenarios.run(main, autostart: false, settings: settings, scene)
 }
 
 fn is_suppressed(recipient: Str) -> Bool {
@@ -232,5 +271,99 @@ test "sync needs its settings" {
   with_saved_list(() => {
     run = run_command("sync")
     expect run.exit_code == 2 and run.stderr.contains("PROVIDER_URL")
+  })
+}
+
+// ## Sending
+
+test "sync submits each batch without its suppressed addresses, and moves it to sent/" {
+  with_services(() => {
+    report("provider", "complaint", "ann@Example.com")
+    report("preferences", "unsubscribe", "bob@example.com")
+    enqueue("1.json", ["ann@EXAMPLE.COM", "cat@Example.com", "bob@example.com", "cat@example.com"])
+    enqueue("2.json", ["ann@example.com"])
+    enqueue("3.json.part", ["dan@example.com"])
+
+    since = checkpoint()
+    summary = "1.json: 1 submitted, 2 suppressed\n2.json: 0 submitted, 1 suppressed\n"
+    expect run_command("sync") == CommandResult { stdout: summary }
+    expect since.outgoing_calls("POST").map(call => call.body) == [batch_json(["cat@example.com"])]
+    expect read_file("data/sent/2.json") == batch_json(["ann@example.com"])
+    expect run_command("sync") == CommandResult {} and is_queued("3.json.part")
+  })
+}
+
+test "a bounce from one batch is kept out of the next" {
+  with_services(() => {
+    for name in ["1.json", "2.json"] { enqueue(name, ["gone@example.com", "cat@example.com"]) }
+    expect run_command("sync").exit_code == 0
+    expect Peers.sent["1.json"].size == 2 and Peers.sent["2.json"] == ["cat@example.com"]
+  })
+}
+
+test "someone whose unsubscribe was lifted gets mail again" {
+  with_services(() => {
+    report("preferences", "unsubscribe", "bob@example.com")
+    expect run_command("sync").exit_code == 0 and run_command("lift bob@example.com").exit_code == 0
+    enqueue("bienvenue à bord.json", ["bob@example.com"])
+    expect run_command("sync").exit_code == 0
+    expect Peers.sent["bienvenue%20%C3%A0%20bord.json"] == ["bob@example.com"]
+  })
+}
+
+test "nothing is submitted while a feed or the list can't be read" {
+  with_services(() => {
+    enqueue("1.json", ["cat@example.com"])
+    set_peer_behavior(each("provider", "preferences"), Behavior { path: "/events", body: "<html>" })
+    expect run_command("sync").exit_code == 3
+
+    write_file("data/suppressions.json", "")
+    expect run_command("sync").exit_code == 2
+    expect Peers.sent.is_empty() and is_queued("1.json")
+  })
+}
+
+test "a batch that's malformed or refused stays queued, and the others go out" {
+  with_services(() => {
+    enqueue("1.json", ["cat@example.com", "Ann <ann@example.com>"])
+    enqueue("2.json", ["refused@example.com"])
+    enqueue("3.json", ["cat@example.com"])
+    expect run_command("sync") == CommandResult {
+      exit_code: 1,
+      stdout: "3.json: 1 submitted, 0 suppressed\n",
+      stderr: """
+        syncer: 1.json stays in the queue: "recipients[1]": must be like ann@example.com
+        syncer: 2.json stays in the queue: the provider didn't confirm it: the peer refused it: 422
+
+        """,
+    }
+
+    expect Peers.sent.keys() == ["3.json"] and is_queued("1.json") and is_queued("2.json")
+  })
+}
+
+test "a batch with the name of an earlier one is held" {
+  with_services(() => {
+    enqueue("weekly.json", ["cat@example.com"])
+    expect run_command("sync").exit_code == 0
+
+    enqueue("weekly.json", ["dan@example.com"])
+    run = run_command("sync")
+    expect run.exit_code == 1 and run.stderr.contains("already sent") and is_queued("weekly.json")
+  })
+}
+
+test "a batch whose replies are lost is filtered afresh, and sent once" {
+  with_services(() => {
+    enqueue("1.json", ["ann@example.com", "cat@example.com"])
+    set_peer_behavior("provider", Behavior { path: "/batches", delay: 1m })
+    expect run_command("sync").exit_code == 1 and is_queued("1.json")
+
+    set_peer_behavior("provider", Behavior { path: "/batches" })
+    report("provider", "complaint", "ann@example.com")
+    since = checkpoint()
+    expect run_command("sync").exit_code == 0
+    expect since.outgoing_calls("POST").map(call => call.body) == [batch_json(["cat@example.com"])]
+    expect Peers.sent.size == 1
   })
 }

@@ -1,6 +1,8 @@
 // The two servers that the syncer calls, and how hard it tries them.
+import json
 import rate_limit
 import web
+import ./batch { Batch }
 
 pub table Source | feed_name: LogLine {
   provider       | "the provider's feed"
@@ -41,4 +43,13 @@ pub fn Services.client(self, source: Source) -> read web.Client {
     :provider => @provider
     :preferences => @preferences
   }
+}
+
+// Asks the provider to send a batch. Its name is the idempotency key, so a batch whose reply was
+// lost can be submitted again, in this run or a later one, and is still sent only once.
+pub fn Services.submit(self, name: Str, outgoing: Batch) {
+  key = name.percent_encode()
+  body = json.encode(outgoing)
+  call = web.Request { method: "POST", headers: [("idempotency-key", key)], body: :json(body) }
+  _ = @provider.request("/batches", call)
 }

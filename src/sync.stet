@@ -1,7 +1,8 @@
-// A run of the sync command.
+// A run of the sync command: pull, save, and then filter and submit each queued batch.
 import error
-import io
+import printf
 import ./feed
+import ./queue
 import ./services { Services, Source }
 import ./store { State }
 
@@ -19,12 +20,32 @@ pub FeedFailure is Shown {
 // `is_saved` is true if this run has saved `state` and hasn't changed it since.
 type Run { folder: Path, services: Services, state: State, is_saved: Bool = false }
 
-pub fn sync(folder: Path, services: Services) {
-  io.make_folders(folder)
+// What became of a batch. One that's held stays in the queue, and doesn't stop the others.
+type Outcome = done | held(why: LogLine)
+
+// Returns the number of batches that were held.
+pub fn sync(folder: Path, services: Services) -> Int {
+  queue.create(folder)
   _lock = store.lock(folder)
   var run = Run { folder, services, state: store.load(folder) else State {} }
+  names = queue.names(folder)
   run.catch_up()
+
+  var held = 0
+  for index, name in names {
+    // The last batch may have drawn bounces and complaints already.
+    if index > 0 { run.catch_up() }
+
+    if run.send(name) is :held(why) {
+      Log.line("syncer: {name} stays in the queue: {why}")
+      held += 1
+    }
+  }
+
+  held
 }
+
+// ## Pulling
 
 // Pulls both feeds to their ends, and saves what they said.
 fn Run.catch_up(edit self) {
@@ -64,4 +85,23 @@ fn Run.save(edit self) {
   if @is_saved { return }
   store.save(@folder, @state)
   @is_saved = true
+}
+
+// ## Sending
+
+fn Run.send(self, name: Str) -> Outcome {
+  // The provider would take it for a repeat, and drop it without a word.
+  if queue.was_sent(@folder, name) { return :held("a batch with that name was already sent") }
+
+  queued = queue.load(@folder, name) catch e { return :held("{e}") }
+  outgoing = queued.filter(@state.list)
+  if not outgoing.recipients.is_empty() {
+    @services.submit(name, outgoing) catch e { return :held("the provider didn't confirm it: {e}") }
+  }
+
+  queue.mark_sent(@folder, name)
+  suppressed = queued.recipients.count(recipient => @state.list.suppresses(recipient))
+  shown_name = printf.replace_control_chars(name)
+  Console.print("{shown_name}: {outgoing.recipients.size} submitted, {suppressed} suppressed")
+  :done
 }

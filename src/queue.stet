@@ -1,0 +1,23 @@
+// The batches in the data folder. Each is a file in queue/, and moves to sent/ when it's done.
+import io
+import ./batch { Batch }
+
+// Creates the data folder too, if it's missing.
+pub fn create(folder: Path) {
+  io.make_folders("{folder}/queue")
+  io.make_folders("{folder}/sent")
+}
+
+// Returns the batches' file names, in order. Other files may be batches that are being written.
+pub fn names(folder: Path) -> List<Text> {
+  io.list_names("{folder}/queue")
+    .filter(name => name.ends_with(".json") and not name.starts_with("."))
+}
+
+pub fn load(folder: Path, name: Str) -> Batch { batch.parse(io.read("{folder}/queue/{name}")) }
+
+pub fn was_sent(folder: Path, name: Str) -> Bool { io.exists("{folder}/sent/{name}") }
+
+pub fn mark_sent(folder: Path, name: Str) {
+  io.rename_new("{folder}/queue/{name}", "{folder}/sent/{name}")
+}
