@@ -1,8 +1,10 @@
 // These tests run the real main on a simulated machine. Each begins on 2027-03-01 at 09:00 UTC.
 import json
+import tasks
 import server/scenarios {
-  Behavior, FakeResponse, PeerRequest, Peers, checkpoint, peer_address, set_peer, set_peer_behavior,
-  CommandResult, check_all_or_nothing, check_concurrent, read_file, run_command, write_file,
+  Behavior, FakeResponse, PeerRequest, Peers, checkpoint, peer_address, power_loss, set_disk_fault,
+  set_peer, set_peer_behavior, CommandResult, check_all_or_nothing, check_concurrent, read_file,
+  run_command, write_file,
 }
 
 with scenarios
@@ -353,6 +355,15 @@ test "a batch with the name of an earlier one is held" {
   })
 }
 
+test "a batch that's in both folders isn't submitted again" {
+  with_services(() => {
+    enqueue("1.json", ["cat@example.com"])
+    write_file("data/sent/1.json", batch_json(["cat@example.com"]))
+    expect run_command("sync") == CommandResult { stdout: "1.json: already sent\n" }
+    expect Peers.sent.is_empty() and not is_queued("1.json")
+  })
+}
+
 test "a batch whose replies are lost is filtered afresh, and sent once" {
   with_services(() => {
     enqueue("1.json", ["ann@example.com", "cat@example.com"])
@@ -365,5 +376,66 @@ test "a batch whose replies are lost is filtered afresh, and sent once" {
     expect run_command("sync").exit_code == 0
     expect since.outgoing_calls("POST").map(call => call.body) == [batch_json(["cat@example.com"])]
     expect Peers.sent.size == 1
+  })
+}
+
+// ## Crashes, lost replies and races
+
+// Ann has complained, Bob has unsubscribed, and the first batch will bounce from gone@example.com.
+fn with_two_batches(scene: fn()) {
+  with_services(() => {
+    report("provider", "complaint", "ann@example.com")
+    report("preferences", "unsubscribe", "bob@example.com")
+    enqueue("1.json", ["ann@example.com", "cat@example.com", "gone@example.com"])
+    enqueue("2.json", ["bob@example.com", "dan@example.com"])
+    scene()
+  })
+}
+
+fn expect_both_sent_without_ann_or_bob() {
+  expect Peers.sent == Map.of_pairs<Text, List<Text>>([
+    ("1.json", ["cat@example.com", "gone@example.com"]),
+    ("2.json", ["dan@example.com"]),
+  ])
+  expect not is_queued("1.json") and not is_queued("2.json")
+}
+
+test "whatever fails, nothing goes out before the list is saved, and the next run finishes" {
+  with_two_batches(() => {
+    _ = simulate(() => run_command("sync"))
+    power_loss()
+    if not Peers.sent.is_empty() {
+      expect is_suppressed("ann@example.com") and is_suppressed("bob@example.com")
+    }
+
+    expect run_command("sync").exit_code == 0
+    expect_both_sent_without_ann_or_bob()
+  })
+}
+
+test "nothing is submitted if the list can't be saved" {
+  with_two_batches(() => {
+    write_file("data/sent/0.json", "")  // The folders exist, so the save is the first write.
+    set_disk_fault(:full)
+    run = run_command("sync")
+    expect run.exit_code == 2 and run.stderr.contains("suppressions.json")
+    expect Peers.sent.is_empty()
+  })
+}
+
+test "two syncs and a lift at once submit each batch once, and lose no change" {
+  with_services(() => {
+    report("preferences", "unsubscribe", "eve@example.com")
+    expect run_command("sync").exit_code == 0
+
+    report("provider", "complaint", "ann@example.com")
+    enqueue("1.json", ["ann@example.com", "cat@example.com"])
+    since = checkpoint()
+    commands: [Str] = ["sync", "lift eve@example.com", "sync"]
+    runs = simulate(only: [], () => tasks.map_index(3, i => run_command(commands[i])))
+
+    expect runs.all(run => run.exit_code == 0)
+    expect since.outgoing_calls("POST").map(call => call.body) == [batch_json(["cat@example.com"])]
+    expect is_suppressed("ann@example.com") and not is_suppressed("eve@example.com")
   })
 }

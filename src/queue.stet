@@ -16,7 +16,15 @@ pub fn names(folder: Path) -> List<Text> {
 
 pub fn load(folder: Path, name: Str) -> Batch { batch.parse(io.read("{folder}/queue/{name}")) }
 
-pub fn was_sent(folder: Path, name: Str) -> Bool { io.exists("{folder}/sent/{name}") }
+// How a queued batch compares with the one of that name in sent/.
+pub type Standing = new | already_sent | name_reused
+
+pub fn standing(folder: Path, name: Str) -> Standing {
+  sent = io.read("{folder}/sent/{name}") catch io.Error { reason: :missing, .. } { return :new }
+  if sent == io.read("{folder}/queue/{name}") { :already_sent } else { :name_reused }
+}
+
+pub fn remove(folder: Path, name: Str) { io.remove("{folder}/queue/{name}") }
 
 pub fn mark_sent(folder: Path, name: Str) {
   io.rename_new("{folder}/queue/{name}", "{folder}/sent/{name}")

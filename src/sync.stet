@@ -90,9 +90,23 @@ fn Run.save(edit self) {
 // ## Sending
 
 fn Run.send(self, name: Str) -> Outcome {
-  // The provider would take it for a repeat, and drop it without a word.
-  if queue.was_sent(@folder, name) { return :held("a batch with that name was already sent") }
+  standing = queue.standing(@folder, name) catch e { return :held("{e}") }
+  match standing {
+    :new => @submit(name)
 
+    // The provider would take it for a repeat, and drop it without a word.
+    :name_reused => :held("another batch with that name was already sent")
+
+    // A power cut during the move to sent/ can leave a batch in both folders.
+    :already_sent => {
+      queue.remove(@folder, name)
+      report(name, "already sent")
+      :done
+    }
+  }
+}
+
+fn Run.submit(self, name: Str) -> Outcome {
   queued = queue.load(@folder, name) catch e { return :held("{e}") }
   outgoing = queued.filter(@state.list)
   if not outgoing.recipients.is_empty() {
@@ -101,7 +115,10 @@ fn Run.send(self, name: Str) -> Outcome {
 
   queue.mark_sent(@folder, name)
   suppressed = queued.recipients.count(recipient => @state.list.suppresses(recipient))
-  shown_name = printf.replace_control_chars(name)
-  Console.print("{shown_name}: {outgoing.recipients.size} submitted, {suppressed} suppressed")
+  report(name, "{outgoing.recipients.size} submitted, {suppressed} suppressed")
   :done
+}
+
+fn report(name: Str, news: Str) {
+  Console.print("{printf.replace_control_chars(name)}: {news}")
 }
