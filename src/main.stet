@@ -6,9 +6,23 @@ import io
 import time
 import ./address { Address }
 import ./explain { explain }
+import ./feed
 import ./services
 import ./store
 import ./sync
+
+// A submitted batch never contains an address that the saved list suppresses.
+claim before services.Services.submit(_, _, outgoing) {
+  last store.save(_, saved) returned _
+    and every recipient in outgoing.recipients { not saved.list.suppresses(recipient) }
+}
+
+// Every event that has been pulled is in that list by then.
+claim before services.Services.submit(_, _, _) {
+  last store.save(_, saved) returned _ and sync.includes_all_pulled(saved.list)
+}
+
+claim never uses network except [feed.fetch_page, services.Services.submit]
 
 // Keeps a suppression list, and holds back mail to the addresses on it.
 data Options {

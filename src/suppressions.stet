@@ -21,11 +21,26 @@ pub spec fn Suppressions.includes(self, event: Event) -> Bool {
   @history(event.address).includes(event.kind, event.at)
 }
 
+// Someone who complained, bounced hard, or left and hasn't come back, is suppressed.
+pub proof fn included_events_suppress(list: Suppressions, event: Event) {
+  require list.includes(event), event.kind is not :soft_bounce
+
+  claim list.suppresses(event.address)
+    or (event.kind is :unsubscribe
+      and list.history(event.address).resubscribed_at is some(resubscribed)
+      and resubscribed > event.at)
+}
+
+// Whether the list takes account of every event that an earlier one did.
+pub spec fn Suppressions.keeps(self, earlier: Suppressions) -> Bool {
+  every event: Event {
+    if earlier.includes(event) { @includes(event) }
+  }
+}
+
 pub fn Suppressions.merge(edit self, event: Event) {
   claim @includes(event)
-  claim every earlier: Event {
-    if (old self).includes(earlier) { @includes(earlier) }
-  }
+  claim @keeps(old self)
 
   claim every other: Address {
     other == event.address or @history(other) == (old self).history(other)
@@ -40,9 +55,7 @@ pub fn Suppressions.merge(edit self, event: Event) {
 
 pub fn Suppressions.merge_all(edit self, events: [Event]) {
   claim every event in events { @includes(event) }
-  claim every earlier: Event {
-    if (old self).includes(earlier) { @includes(earlier) }
-  }
+  claim @keeps(old self)
 
   for event in events { @merge(event) }
 }

@@ -5,6 +5,7 @@ import ./feed
 import ./queue
 import ./services { Services, Source }
 import ./store { State }
+import ./suppressions { Suppressions }
 
 pub type FeedFailure = unreadable(Source, error.Error) | stuck(Source)
 
@@ -33,6 +34,8 @@ pub fn sync(folder: Path, services: Services) -> Int {
 
   var held = 0
   for index, name in names {
+    invariant was_last_saved(run.state) and includes_all_pulled(run.state.list)
+
     // The last batch may have drawn bounces and complaints already.
     if index > 0 { run.catch_up() }
 
@@ -47,21 +50,47 @@ pub fn sync(folder: Path, services: Services) -> Int {
 
 // ## Pulling
 
+pub spec fn includes_all_pulled(list: Suppressions) -> Bool {
+  every feed.fetch_page(_, _) returned page {
+    every event in page.events { list.includes(event) }
+  }
+}
+
+spec fn was_last_saved(state: State) -> Bool {
+  last store.save(_, saved) returned _ and identical(saved, state)
+}
+
 // Pulls both feeds to their ends, and saves what they said.
 fn Run.catch_up(edit self) {
-  for source in Source.all {
-    @pull(source) catch failure {
-      @save()  // The pages before the failure are kept.
-      fail failure
-    }
+  claim if succeeds {
+    includes_all_pulled(@state.list) and @state.list.keeps(old @state.list)
+  }
+
+  claim if succeeds {
+    was_last_saved(@state)
+      or (store.save never called and old @is_saved and identical(@state, old @state))
+  }
+
+  {
+    @pull(:provider)
+    @pull(:preferences)
+  } catch failure {
+    @save()  // The pages before the failure are kept.
+    fail failure
   }
 
   @save()
 }
 
 fn Run.pull(edit self, source: Source) {
+  claim includes_all_pulled(@state.list) and @state.list.keeps(old @state.list)
+  claim if @is_saved { old @is_saved and identical(@state, old @state) }
+
   var visited = Set<Text>()
   loop {
+    invariant includes_all_pulled(@state.list) and @state.list.keeps(old @state.list)
+    invariant if @is_saved { old @is_saved and identical(@state, old @state) }
+
     cursor = copy @state.cursor(source)
     if visited.has(cursor) { fail FeedFailure.stuck(source) }
     visited.add(cursor)
