@@ -269,6 +269,15 @@ test "a feed that never moves on is refused" {
   })
 }
 
+test "one run straight after another stays within the provider's rate" {
+  with_services(() => {
+    since = checkpoint()
+    for _ in 0..2 { expect run_command("sync --rate 6").exit_code == 0 }
+    calls = since.outgoing_calls("GET").filter(call => call.peer == "provider")
+    expect calls.size == 2 and calls[1].at - calls[0].at >= 10_000
+  })
+}
+
 test "sync needs its settings" {
   with_saved_list(() => {
     run = run_command("sync")

@@ -12,7 +12,8 @@ pub table Source | feed_name: LogLine {
 // The most calls that the provider takes in a minute.
 pub type Rate = Int where it >= 1
 
-pub data Services { provider: web.Client, preferences: web.Client }
+// `spacing` is the least time between two calls to the provider.
+pub data Services { provider: web.Client, preferences: web.Client, spacing: Duration }
 
 pub fn from_env(rate: Rate) -> Services {
   Services.new(
@@ -25,10 +26,12 @@ pub fn from_env(rate: Rate) -> Services {
 pub fn Services.new(provider: web.Client, preferences: web.Client, rate: Rate) -> Services {
   // Evenly spaced calls stay within the limit however the provider measures it. Pulls, sends and
   // retries all count, since they go through one client.
-  max_rate = rate_limit.WindowLimit { n: 1, per: max(1m / rate, 1us) }
+  spacing = 1m / rate + 1us  // Division rounds down.
+  max_rate = rate_limit.WindowLimit { n: 1, per: spacing }
   Services {
     provider: web.Client { ..with_retries(provider), max_rate },
     preferences: with_retries(preferences),
+    spacing,
   }
 }
 

@@ -1,6 +1,7 @@
 // A run of the sync command: pull, save, and then filter and submit each queued batch.
 import error
 import printf
+import tasks
 import ./feed
 import ./queue
 import ./services { Services, Source }
@@ -28,6 +29,10 @@ type Outcome = done | held(why: LogLine)
 pub fn sync(folder: Path, services: Services) -> Int {
   queue.create(folder)
   _lock = store.lock(folder)
+
+  // Each process counts its own calls, and the run before this one may have just made its last.
+  _ = tasks.sleep(services.spacing)
+
   var run = Run { folder, services, state: store.load(folder) else State {} }
   names = queue.names(folder)
   run.catch_up()
