@@ -20,3 +20,27 @@
 5. Normalizing an address lowercases its domain, leaves its local part unchanged, and gives the same
    result when applied twice.
 6. Everyone in a batch who isn't suppressed gets it, and nobody gets it twice.
+
+## Other rules
+- Events and sign-ups are ordered by when they happened, not by when they arrived, and an unsubscribe
+  wins a tie. So one that a feed dates in the future can't be lifted until then.
+- A sign-up can't be dated in the future. It's recorded even if the address isn't unsubscribed, and
+  then cancels an earlier unsubscribe that's pulled later.
+- Soft bounces for one address at the same instant count as one.
+- A page with an unknown event type or a missing field stops the run, since it may hide a complaint.
+  The pages before it are kept.
+- An event's address loses any surrounding spaces, `Name <…>` wrapper and final dot. If it still
+  isn't a plain address, it's kept with a warning, and matches nobody.
+- A domain's Unicode and `xn--` spellings are different addresses.
+- A recipient has to be a plain address, with no name, spaces, quotes or brackets. A batch with any
+  other, or with an unknown field, stays in the queue.
+- Batches go out in the order of their names. Only files that end in .json and don't start with a dot
+  count, so write a batch under another name and then rename it.
+- Recipients are submitted in normalized form. A batch with none left is moved to sent/ without a call.
+- A batch that's malformed, refused or unconfirmed stays in the queue and doesn't stop the others.
+  An unconfirmed one may have been sent, so don't rename it.
+- A queued batch with the name of one in sent/ is removed if they're identical, and otherwise held.
+- A call is tried up to four times, within three minutes.
+- `sync` and `lift` wait for each other. `why` and `lift` use the saved list without pulling, and
+  refuse a folder that has none. `sync` starts a missing list from the beginning of the feeds, and
+  refuses a damaged one.
