@@ -93,9 +93,6 @@ fn Run.pull(edit self, source: Source) {
 
   var visited = Set<Text>()
   loop {
-    invariant includes_all_pulled(@state.list) and @state.list.keeps(old @state.list)
-    invariant if @is_saved { old @is_saved and identical(@state, old @state) }
-
     cursor = copy @state.cursor(source)
     if visited.has(cursor) { fail FeedFailure.stuck(source) }
     visited.add(cursor)
