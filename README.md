@@ -57,7 +57,7 @@ answer a repeat with a 2xx even if it has fewer or more recipients.
 
 Proved:
 - No batch is submitted with an address that the list suppresses, as it was last saved. That list
-  has every event of every page that the run has read. Nothing else in the program can submit.
+  has every event of every page that the run has read.
 - Such an event leaves its address suppressed if it's a complaint, a hard bounce, or an unsubscribe
   with no later sign-up.
 - The reason follows the order above, and merging an event never lowers it.

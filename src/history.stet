@@ -58,7 +58,7 @@ pub fn History.reason(self) -> Reason? {
   Reason.all.first_where(reason => @has(reason))
 }
 
-spec fn strength(reason: Reason?) -> Int {
+pub spec fn strength(reason: Reason?) -> Int {
   if reason is some(known) { known.strength } else { 0 }
 }
 

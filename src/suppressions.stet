@@ -50,6 +50,9 @@ pub fn Suppressions.merge(edit self, event: Event) {
     @history(event.address).reason() is :complaint
   }
 
+  claim history.strength(@history(event.address).reason())
+    >= history.strength((old self).history(event.address).reason())
+
   @histories.get_or_insert(event.address, History {}).merge(event.kind, event.at)
 }
 
@@ -68,6 +71,11 @@ pub fn Suppressions.resubscribe(edit self, person: Address, at: Moment) {
   claim every reason: history.Reason {
     reason is :unsubscribe or @history(person).has(reason) == (old self).history(person).has(reason)
   }
+
+  claim @history(person).has(:unsubscribe)
+    == ((old self).history(person).has(:unsubscribe)
+      and (old self).history(person).unsubscribed_at is some(left)
+      and left >= at)
 
   @histories.get_or_insert(person, History {}).resubscribe(at)
 }
