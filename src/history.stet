@@ -104,6 +104,11 @@ pub fn History.merge(edit self, kind: EventKind, at: Moment) {
   }
 }
 
+// Whether a sign-up is on record that would cancel an unsubscribe made at this time.
+pub spec fn History.cancels(self, left_at: Moment) -> Bool {
+  @resubscribed_at is some(resubscribed) and resubscribed > left_at
+}
+
 // Records that the person signed up again. That's kept even if they aren't unsubscribed, since
 // their earlier unsubscribe may not have been pulled yet.
 pub fn History.resubscribe(edit self, at: Moment) {
@@ -114,6 +119,14 @@ pub fn History.resubscribe(edit self, at: Moment) {
   claim @has(:unsubscribe)
     == ((old self).has(:unsubscribe) and @unsubscribed_at is some(left) and left >= at)
   claim self == History { ..old self, resubscribed_at: @resubscribed_at }
+
+  // The time on record is that of the latest sign-up.
+  claim @resubscribed_at == max(old @resubscribed_at else at, at)
+
+  // It cancels the unsubscribes that came before it and no others, even those not pulled yet.
+  claim every left_at: Moment {
+    @cancels(left_at) == ((old self).cancels(left_at) or left_at < at)
+  }
 
   @resubscribed_at = latest(@resubscribed_at, at)
 }

@@ -47,6 +47,16 @@ test "signing up lifts an earlier unsubscribe, and not a later or a simultaneous
   expect history.reason() == :unsubscribe
 }
 
+test "a sign-up that's recorded first cancels only an unsubscribe from before it" {
+  var history = History {}
+  history.resubscribe(day(5))
+  history.merge(:unsubscribe, day(5) - 1us)
+  expect history.reason() is none
+
+  history.merge(:unsubscribe, day(5) + each(0us, 1us, 30m))
+  expect history.reason() == :unsubscribe
+}
+
 test "lifting an unsubscribe uncovers the soft bounces below it" {
   var history = after([(:soft_bounce, 1), (:soft_bounce, 2), (:soft_bounce, 3), (:unsubscribe, 4)])
   history.resubscribe(day(5))

@@ -77,5 +77,10 @@ pub fn Suppressions.resubscribe(edit self, person: Address, at: Moment) {
       and (old self).history(person).unsubscribed_at is some(left)
       and left >= at)
 
+  claim @history(person) == History {
+    ..(old self).history(person),
+    resubscribed_at: max((old self).history(person).resubscribed_at else at, at),
+  }
+
   @histories.get_or_insert(person, History {}).resubscribe(at)
 }
