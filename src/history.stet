@@ -28,6 +28,21 @@ pub data History {
 // ## Reasons
 
 pub fn History.has(self, reason: Reason) -> Bool {
+  // A reason applies exactly when the events behind it are on record.
+  claim if reason is :complaint {
+    result == any at: Moment { @includes(:complaint, at) }
+  }
+
+  claim if reason is :hard_bounce {
+    result == any at: Moment { @includes(:hard_bounce, at) }
+  }
+
+  claim if reason is :unsubscribe {
+    result == any at: Moment { @includes(:unsubscribe, at) and not @cancels(at) }
+  }
+
+  claim if reason is :repeated_soft_bounces { result == has_three_in_30_days(@soft_bounces) }
+
   match reason {
     :complaint => @complained_at is not none
     :hard_bounce => @hard_bounced_at is not none
@@ -41,10 +56,50 @@ fn History.has_resubscribed_after(self, at: Moment) -> Bool {
   @resubscribed_at is some(resubscribed) and resubscribed > at
 }
 
+// This has its own numbers, so that a slip in the constants above can't change it too.
+pub spec fn has_three_in_30_days(bounces: [Moment]) -> Bool {
+  any k in 0..bounces.size {
+    any j in 0..k {
+      any i in 0..j {
+        (a, b, c) = (bounces[i], bounces[j], bounces[k])
+        max(a, max(b, c)) - min(a, min(b, c)) <= 720h
+      }
+    }
+  }
+}
+
 fn are_repeated(bounces: [Moment]) -> Bool {
+  claim result == has_three_in_30_days(bounces) by {
+    prove every first in bounces {
+      (bounces.count(at => first <= at <= first + 720h) >= 3)
+        == has_three(bounces, at => first <= at <= first + 720h)
+    } by {
+      count_reaches_three(bounces, at => first <= at <= first + 720h)
+    }
+  }
+
   bounces.any(first => {
     bounces.count(at => first <= at <= first + soft_bounce_period) >= soft_bounce_limit
   })
+}
+
+spec fn has_three(times: [Moment], f: fn(Moment) -> Bool) -> Bool {
+  any k in 0..times.size {
+    any j in 0..k {
+      any i in 0..j { f(times[i]) and f(times[j]) and f(times[k]) }
+    }
+  }
+}
+
+proof fn count_reaches_three(times: [Moment], f: fn(Moment) -> Bool) {
+  claim (times.count(f) >= 1) == any i in 0..times.size { f(times[i]) }
+  claim (times.count(f) >= 2) == any j in 0..times.size {
+    any i in 0..j { f(times[i]) and f(times[j]) }
+  }
+
+  claim (times.count(f) >= 3) == has_three(times, f)
+
+  if times.size > 0 { count_reaches_three(times[..times.size - 1], f) }
 }
 
 // Returns the reason that takes precedence, or none if the address isn't suppressed.
@@ -74,6 +129,11 @@ pub spec fn History.includes(self, kind: EventKind, at: Moment) -> Bool {
   }
 }
 
+// Each soft bounce counts for itself, and any other event stands for the earlier ones of its kind.
+pub spec fn stands_for(kind: EventKind, at: Moment, other_at: Moment) -> Bool {
+  if kind is :soft_bounce { other_at == at } else { other_at <= at }
+}
+
 // Adds an event. Soft bounces at the same instant count as one, since a feed may repeat an event.
 pub fn History.merge(edit self, kind: EventKind, at: Moment) {
   claim @includes(kind, at)
@@ -82,6 +142,22 @@ pub fn History.merge(edit self, kind: EventKind, at: Moment) {
       if (old self).includes(other, then) { @includes(other, then) }
     }
   }
+
+  // Nothing else is recorded, and the event isn't recorded as later than it was.
+  claim every other: EventKind {
+    every then: Moment {
+      if @includes(other, then) {
+        (old self).includes(other, then) or (other == kind and stands_for(kind, at, then))
+      }
+    }
+  }
+
+  claim @soft_bounces
+    == if kind is :soft_bounce and not (old self).includes(kind, at) {
+      old @soft_bounces + [at]
+    } else {
+      old @soft_bounces
+    }
 
   claim @resubscribed_at == old @resubscribed_at
 

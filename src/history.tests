@@ -32,6 +32,17 @@ test "soft bounces are repeated when three fall within 30 days" {
   expect after_soft_bounces([90, 1, 70, 900, 80]).reason() == :repeated_soft_bounces
 }
 
+test "the 30 days end to the microsecond, in any year" {
+  first = day(each(-719_528, 0, 2_932_866))  // These are in the years 0, 1970 and 9999.
+  var history = History { soft_bounces: [first + 1h, first] }
+  history.merge(:soft_bounce, first + 720h + 1us)
+  expect history.reason() is none
+
+  history = History { soft_bounces: [first + 1h, first] }
+  history.merge(:soft_bounce, first + 720h)
+  expect history.reason() == :repeated_soft_bounces
+}
+
 test "signing up lifts an earlier unsubscribe, and not a later or a simultaneous one" {
   var history = after([(:unsubscribe, 5)])
   history.resubscribe(day(each(4, 5)))

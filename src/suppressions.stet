@@ -8,11 +8,18 @@ pub data Event { kind: EventKind, address: Address, at: Moment }
 pub type Suppressions { histories: Map<Address, History> = Map() }
 pub Suppressions is Json
 
-pub fn Suppressions.new() -> Suppressions { Suppressions {} }
+pub fn Suppressions.new() -> Suppressions {
+  claim every anyone: Address { result.history(anyone) == History {} }
+  claim every anyone: Address { not result.suppresses(anyone) }
+
+  Suppressions {}
+}
 
 pub fn Suppressions.history(self, of: Address) -> History { @histories.get(of) else History {} }
 
 pub fn Suppressions.suppresses(self, recipient: Address) -> Bool {
+  claim result == history.Reason.all.any(reason => @history(recipient).has(reason))
+
   @history(recipient).reason() is not none
 }
 
