@@ -1,9 +1,9 @@
 // Reads a feed of events. The provider and the preference page have the same kind.
 import json { Json }
 import time
-import web
 import ./address
 import ./history { EventKind }
+import ./services { Services, Source }
 import ./suppressions { Event }
 
 // `cursor` is where the next request should go on from, now or in a later run.
@@ -17,7 +17,8 @@ ReportedPage is Json
 ReportedEvent is Json { kind as "type" }
 
 // Returns the events that follow `cursor`, which is empty for the start of the feed.
-pub fn fetch_page(api: web.Client, cursor: Str) -> Page {
+pub fn fetch_page(servers: Services, source: Source, cursor: Str) -> Page {
+  api = servers.client(source)
   reported = if cursor.is_empty() {
     api.get_json<ReportedPage>("/events")
   } else {

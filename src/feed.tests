@@ -1,10 +1,16 @@
 import error
+import web
 
 // Returns the page that's read from this reply, and the address that was asked for.
-fn fetch(cursor: Str, reply: Str) -> (Page, Text) {
+fn fetch(cursor: Str, reply: Str, source: Source = :provider) -> (Page, Text) {
   var http = web.FakeHttp { replies: [web.reply(200, reply)] }
-  api = web.Client { site: web.site("https://mail.example/v1") }
-  page = with Http = edit http { fetch_page(api, cursor) }
+  servers = Services {
+    provider: web.Client { site: web.site("https://mail.example/v1") },
+    preferences: web.Client { site: web.site("https://team.example") },
+    spacing: 0s,
+  }
+
+  page = with Http = edit http { fetch_page(servers, source, cursor) }
   (page, http.sent[0].url)
 }
 
@@ -25,6 +31,11 @@ test "a cursor is passed back as it came" {
   expect fetch("", page_of("")).1 == "https://mail.example/v1/events"
   expect fetch("a&b=/ c", page_of("")).1 == "https://mail.example/v1/events?after=a%26b%3D%2F%20c"
   expect fetch("..", page_of("")).1 == "https://mail.example/v1/events?after=.."
+}
+
+test "each feed is asked at its own server" {
+  expect fetch("c1", page_of(""), :provider).1 == "https://mail.example/v1/events?after=c1"
+  expect fetch("c1", page_of(""), :preferences).1 == "https://team.example/events?after=c1"
 }
 
 test "a page that can't be understood in full is refused" {

@@ -22,6 +22,14 @@ claim before services.Services.submit(_, _, _) {
   last store.save(_, saved) returned _ and sync.includes_all_pulled(saved.list)
 }
 
+// Both feeds have been read to their ends by then, and again since any earlier batch, whether or
+// not the provider confirmed that one.
+claim before services.Services.submit(_, _, _) {
+  sync.has_read_both_feeds()
+    and (after services.Services.submit(_, _, _) returned _ { sync.has_read_both_feeds() })
+    and after services.Services.submit(_, _, _) failed _ { sync.has_read_both_feeds() }
+}
+
 claim never uses network except [feed.fetch_page, services.Services.submit]
 
 // Keeps a suppression list, and holds back mail to the addresses on it.

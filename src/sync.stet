@@ -40,6 +40,8 @@ pub fn sync(folder: Path, services: Services) -> Int {
   var held = 0
   for index, name in names {
     invariant was_last_saved(run.state) and includes_all_pulled(run.state.list)
+    invariant has_read_both_feeds()
+    invariant index > 0 or services.Services.submit never called
 
     // The last batch may have drawn bounces and complaints already.
     if index > 0 { run.catch_up() }
@@ -56,9 +58,18 @@ pub fn sync(folder: Path, services: Services) -> Int {
 // ## Pulling
 
 pub spec fn includes_all_pulled(list: Suppressions) -> Bool {
-  every feed.fetch_page(_, _) returned page {
+  every feed.fetch_page(_, _, _) returned page {
     every event in page.events { list.includes(event) }
   }
+}
+
+// Whether the latest request to this feed got a page that said there was no more.
+pub spec fn has_read_to_end(feed_source: Source) -> Bool {
+  last feed.fetch_page(source: feed_source) returned page and not page.has_more
+}
+
+pub spec fn has_read_both_feeds() -> Bool {
+  has_read_to_end(:provider) and has_read_to_end(:preferences)
 }
 
 spec fn was_last_saved(state: State) -> Bool {
@@ -67,6 +78,7 @@ spec fn was_last_saved(state: State) -> Bool {
 
 // Pulls both feeds to their ends, and saves what they said.
 fn Run.catch_up(edit self) {
+  claim if succeeds { has_read_both_feeds() }
   claim if succeeds {
     includes_all_pulled(@state.list) and @state.list.keeps(old @state.list)
   }
@@ -88,6 +100,8 @@ fn Run.catch_up(edit self) {
 }
 
 fn Run.pull(edit self, source: Source) {
+  claim if succeeds { has_read_to_end(source) }
+  claim before feed.fetch_page(_, asked, _) { asked == source }
   claim includes_all_pulled(@state.list) and @state.list.keeps(old @state.list)
   claim if @is_saved { old @is_saved and identical(@state, old @state) }
 
@@ -97,7 +111,7 @@ fn Run.pull(edit self, source: Source) {
     if visited.has(cursor) { fail FeedFailure.stuck(source) }
     visited.add(cursor)
 
-    page = feed.fetch_page(@services.client(source), cursor) catch e {
+    page = feed.fetch_page(@services, source, cursor) catch e {
       fail FeedFailure.unreadable(source, e)
     }
 
