@@ -30,6 +30,26 @@ claim before services.Services.submit(_, _, _) {
     and after services.Services.submit(_, _, _) failed _ { sync.has_read_both_feeds() }
 }
 
+// What's saved keeps every event that was loaded.
+claim before store.save(_, saved) {
+  last store.load returned loaded and saved.list.keeps(store.or_empty(loaded).list)
+}
+
+// It was loaded just once, from the same folder, and after that folder was locked.
+claim before store.save(folder, _) {
+  store.load.calls.size == 1
+    and store.load(folder) returned _
+    and store.lock(folder) returned _
+    and after store.lock(_) returned _ { store.load called }
+}
+
+// Nobody who was suppressed when the run began gets mail.
+claim before services.Services.submit(_, _, outgoing) {
+  last store.load returned loaded and every recipient in outgoing.recipients {
+    not store.or_empty(loaded).list.suppresses(recipient)
+  }
+}
+
 claim never uses network except [feed.fetch_page, services.Services.submit]
 
 // Keeps a suppression list, and holds back mail to the addresses on it.

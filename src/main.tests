@@ -304,6 +304,19 @@ test "sync submits each batch without its suppressed addresses, and moves it to 
   })
 }
 
+test "a complaint that an earlier run pulled is kept, whatever else is saved" {
+  with_services(() => {
+    report("provider", "complaint", "ann@example.com")
+    expect run_command("sync").exit_code == 0
+    expect run_command("lift bob@example.com").exit_code == 0
+
+    report("provider", "soft_bounce", "ann@example.com", 2)
+    enqueue("1.json", ["ann@example.com", "cat@example.com"])
+    expect run_command("sync") == CommandResult { stdout: "1.json: 1 submitted, 1 suppressed\n" }
+    expect Peers.sent["1.json"] == ["cat@example.com"]
+  })
+}
+
 test "a bounce from one batch is kept out of the next" {
   with_services(() => {
     for name in ["1.json", "2.json"] { enqueue(name, ["gone@example.com", "cat@example.com"]) }

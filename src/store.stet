@@ -27,6 +27,9 @@ pub fn State.set_cursor(edit self, source: Source, cursor: Str) {
   }
 }
 
+// What a run starts from, given what `load` returned.
+pub spec fn or_empty(loaded: State?) -> State { loaded else State {} }
+
 pub data DamagedList { reason: json.Error }
 
 // Keeps out every other run that would change the folder, until the result is dropped.

@@ -45,9 +45,18 @@ pub spec fn Suppressions.keeps(self, earlier: Suppressions) -> Bool {
   }
 }
 
+// Whether it also has just the same sign-ups, and gives nobody a weaker reason.
+pub spec fn Suppressions.only_adds_to(self, earlier: Suppressions) -> Bool {
+  @keeps(earlier) and every person: Address {
+    (now, was) = (@history(person), earlier.history(person))
+    now.resubscribed_at == was.resubscribed_at
+      and history.strength(now.reason()) >= history.strength(was.reason())
+  }
+}
+
 pub fn Suppressions.merge(edit self, event: Event) {
   claim @includes(event)
-  claim @keeps(old self)
+  claim @only_adds_to(old self)
 
   claim every other: Address {
     other == event.address or @history(other) == (old self).history(other)
@@ -65,12 +74,13 @@ pub fn Suppressions.merge(edit self, event: Event) {
 
 pub fn Suppressions.merge_all(edit self, events: [Event]) {
   claim every event in events { @includes(event) }
-  claim @keeps(old self)
+  claim @only_adds_to(old self)
 
   for event in events { @merge(event) }
 }
 
 pub fn Suppressions.resubscribe(edit self, person: Address, at: Moment) {
+  claim @keeps(old self)
   claim every other: Address {
     other == person or @history(other) == (old self).history(other)
   }

@@ -41,6 +41,8 @@ pub fn sync(folder: Path, services: Services) -> Int {
   for index, name in names {
     invariant was_last_saved(run.state) and includes_all_pulled(run.state.list)
     invariant has_read_both_feeds()
+    invariant last store.load returned loaded
+      and run.state.list.only_adds_to(store.or_empty(loaded).list)
     invariant index > 0 or services.Services.submit never called
 
     // The last batch may have drawn bounces and complaints already.
@@ -80,7 +82,7 @@ spec fn was_last_saved(state: State) -> Bool {
 fn Run.catch_up(edit self) {
   claim if succeeds { has_read_both_feeds() }
   claim if succeeds {
-    includes_all_pulled(@state.list) and @state.list.keeps(old @state.list)
+    includes_all_pulled(@state.list) and @state.list.only_adds_to(old @state.list)
   }
 
   claim if succeeds {
@@ -102,7 +104,7 @@ fn Run.catch_up(edit self) {
 fn Run.pull(edit self, source: Source) {
   claim if succeeds { has_read_to_end(source) }
   claim before feed.fetch_page(_, asked, _) { asked == source }
-  claim includes_all_pulled(@state.list) and @state.list.keeps(old @state.list)
+  claim includes_all_pulled(@state.list) and @state.list.only_adds_to(old @state.list)
   claim if @is_saved { old @is_saved and identical(@state, old @state) }
 
   var visited = Set<Text>()
