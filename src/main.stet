@@ -35,6 +35,22 @@ claim before store.save(_, saved) {
   last store.load returned loaded and saved.list.keeps(store.or_empty(loaded).list)
 }
 
+// A feed is always asked for the page after its latest one, in this run or the one that saved.
+claim before feed.fetch_page(_, source, cursor) {
+  last store.load returned loaded
+    and sync.is_position(source, cursor, store.or_empty(loaded).cursor(source))
+}
+
+// No cursor is saved without the events before it, even when a feed has failed.
+claim before store.save(_, saved) {
+  sync.includes_all_pulled(saved.list)
+    and last store.load returned loaded
+    and every source: services.Source {
+      saved.cursor(source) == store.or_empty(loaded).cursor(source)
+        or sync.was_given(source, saved.cursor(source))
+    }
+}
+
 // It was loaded just once, from the same folder, and after that folder was locked.
 claim before store.save(folder, _) {
   store.load.calls.size == 1

@@ -261,6 +261,20 @@ test "what was pulled before a feed failed is kept" {
   })
 }
 
+test "a page that can't be read is asked for again, and isn't skipped" {
+  with_services(() => {
+    for day in 1..=2 { report("provider", "hard_bounce", "ann@example.com", day) }
+    report("provider", "spam_report", "bob@example.com")
+    for _ in 0..2 { expect run_command("sync").exit_code == 3 }
+    expect is_suppressed("ann@example.com")
+
+    Peers.feeds["provider"][2] = event_json("complaint", "bob@example.com", 1)
+    since = checkpoint()
+    expect run_command("sync").exit_code == 0 and is_suppressed("bob@example.com")
+    expect since.outgoing_calls("GET /events?after=2").size == 1
+  })
+}
+
 test "a feed that never moves on is refused" {
   with_services(() => {
     set_peer_behavior("provider", Behavior { body: `{"events":[],"cursor":"0","has_more":true}` })

@@ -41,6 +41,10 @@ pub fn sync(folder: Path, services: Services) -> Int {
   for index, name in names {
     invariant was_last_saved(run.state) and includes_all_pulled(run.state.list)
     invariant has_read_both_feeds()
+    invariant every source: Source {
+      last feed.fetch_page(source: source) returned page and page.cursor == run.state.cursor(source)
+    }
+
     invariant last store.load returned loaded
       and run.state.list.only_adds_to(store.or_empty(loaded).list)
     invariant index > 0 or services.Services.submit never called
@@ -74,6 +78,16 @@ pub spec fn has_read_both_feeds() -> Bool {
   has_read_to_end(:provider) and has_read_to_end(:preferences)
 }
 
+// Whether this is the cursor of the feed's latest page, or `start` if it hasn't been asked.
+pub spec fn is_position(feed_source: Source, cursor: Str, start: Str) -> Bool {
+  (feed.fetch_page(source: feed_source) never called and cursor == start)
+    or (last feed.fetch_page(source: feed_source) returned page and cursor == page.cursor)
+}
+
+pub spec fn was_given(feed_source: Source, cursor: Str) -> Bool {
+  any feed.fetch_page(_, asked, _) returned page { asked == feed_source and page.cursor == cursor }
+}
+
 spec fn was_last_saved(state: State) -> Bool {
   last store.save(_, saved) returned _ and identical(saved, state)
 }
@@ -81,6 +95,16 @@ spec fn was_last_saved(state: State) -> Bool {
 // Pulls both feeds to their ends, and saves what they said.
 fn Run.catch_up(edit self) {
   claim if succeeds { has_read_both_feeds() }
+  claim before feed.fetch_page(_, source, from) {
+    is_position(source, from, old @state.cursor(source))
+  }
+
+  claim if succeeds {
+    every source: Source {
+      is_position(source, @state.cursor(source), old @state.cursor(source))
+    }
+  }
+
   claim if succeeds {
     includes_all_pulled(@state.list) and @state.list.only_adds_to(old @state.list)
   }
@@ -103,7 +127,22 @@ fn Run.catch_up(edit self) {
 
 fn Run.pull(edit self, source: Source) {
   claim if succeeds { has_read_to_end(source) }
-  claim before feed.fetch_page(_, asked, _) { asked == source }
+  claim before feed.fetch_page(_, asked, from) {
+    asked == source and is_position(source, from, old @state.cursor(source))
+  }
+
+  claim if succeeds {
+    is_position(source, @state.cursor(source), old @state.cursor(source))
+  }
+
+  claim @state.cursor(source) == old @state.cursor(source)
+    or was_given(source, @state.cursor(source))
+  claim every other: Source {
+    other == source
+      or (feed.fetch_page(source: other) never called
+        and @state.cursor(other) == old @state.cursor(other))
+  }
+
   claim includes_all_pulled(@state.list) and @state.list.only_adds_to(old @state.list)
   claim if @is_saved { old @is_saved and identical(@state, old @state) }
 
