@@ -51,6 +51,38 @@ claim before store.save(_, saved) {
     }
 }
 
+// A saved sign-up is the one that was loaded, or the one that `lift` was given, if that's later.
+claim before store.save(_, saved) {
+  last store.load returned loaded and every person: Address {
+    was = store.or_empty(loaded).list.history(person).resubscribed_at
+    now = saved.list.history(person).resubscribed_at
+    now == was or (now is some(at) and at >= (was else at) and was_asked_to_lift(person, at))
+  }
+}
+
+// Whether the command line gave this sign-up, and its time isn't in the future.
+spec fn was_asked_to_lift(person: Address, at: Moment) -> Bool {
+  (any Clock.now() returned now { at <= now })
+    and any cli.read<Options>(_, _, _, _, _) returned options {
+      options.command is :lift(text, given)
+        and Str(person) == address.normalized(text)
+        and if given.at is some(time) { at == time.moment() } else { Clock.now returned at }
+    }
+}
+
+// Nobody gets mail whose complaint or hard bounce the run has pulled, or whose unsubscribe it has
+// pulled, unless a sign-up from after that was already on the list.
+claim before services.Services.submit(_, _, outgoing) {
+  last store.load returned loaded and every feed.fetch_page(_, _, _) returned page {
+    every event in page.events {
+      not outgoing.recipients.has(event.address)
+        or event.kind is :soft_bounce
+        or (event.kind is :unsubscribe
+          and store.or_empty(loaded).list.history(event.address).cancels(event.at))
+    }
+  }
+}
+
 // It was loaded just once, from the same folder, and after that folder was locked.
 claim before store.save(folder, _) {
   store.load.calls.size == 1
@@ -110,6 +142,14 @@ fn why(folder: Path, subject: Address) -> u8 {
 
 // Exits with 1 if the address is still suppressed.
 fn lift(folder: Path, person: Address, signed_up_at: Moment) -> u8 {
+  // If it reports a result, the saved list has the sign-up.
+  claim if succeeds {
+    last store.save(_, saved) returned _
+      and saved.list.history(person).resubscribed_at is some(recorded)
+      and recorded >= signed_up_at
+      and (result == 0) == not saved.list.suppresses(person)
+  }
+
   // Such a sign-up would cancel unsubscribes that haven't happened yet.
   if signed_up_at > Clock.now() { fail Refusal.future_sign_up }
 

@@ -251,6 +251,16 @@ test "an unsubscribe that's pulled after a lift counts only if it happened after
   })
 }
 
+test "someone who leaves straight after a lift gets no mail" {
+  with_services(() => {
+    expect run_command("sync").exit_code == 0 and run_command("lift bob@example.com").exit_code == 0
+    left = json.object().put("type", "unsubscribe").put("address", "bob@example.com")
+    Peers.feeds["preferences"] = [left.put("at", "2027-03-01T09:00:30Z").finish()]
+    enqueue("1.json", ["bob@example.com"])
+    expect run_command("sync") == CommandResult { stdout: "1.json: 0 submitted, 1 suppressed\n" }
+  })
+}
+
 test "what was pulled before a feed failed is kept" {
   with_services(() => {
     report("provider", "complaint", "ann@example.com")
