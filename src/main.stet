@@ -5,8 +5,10 @@ import cli
 import io
 import time
 import ./address { Address }
+import ./batch { Batch }
 import ./explain { explain }
 import ./feed
+import ./queue
 import ./services
 import ./store
 import ./sync
@@ -98,6 +100,48 @@ claim before services.Services.submit(_, _, outgoing) {
   }
 }
 
+// What's submitted is the queued batch of that name, with everyone who isn't suppressed, once each.
+claim before services.Services.submit(_, name, outgoing) {
+  last store.save(_, saved) returned _
+    and last queue.load(_, loaded_name) returned queued
+    and loaded_name == name
+    and outgoing == Batch { ..queued, recipients: outgoing.recipients }
+    and (every recipient in outgoing.recipients {
+      queued.recipients.has(recipient) and outgoing.recipients.count_of(recipient) == 1
+    })
+    and every recipient in queued.recipients {
+      saved.list.suppresses(recipient) or outgoing.recipients.has(recipient)
+    }
+}
+
+// No batch is submitted if sent/ has one of that name.
+claim before services.Services.submit(_, name, _) {
+  last queue.standing(_, checked_name) returned :new and checked_name == name
+}
+
+// A batch moves to sent/ only if the provider has confirmed it, or everyone in it is suppressed.
+claim before queue.mark_sent(_, name) {
+  services.Services.submit(name: name) returned _
+    or (last store.save(_, saved) returned _
+      and last queue.load(_, loaded_name) returned queued
+      and loaded_name == name
+      and every recipient in queued.recipients { saved.list.suppresses(recipient) })
+}
+
+// A batch is removed only if sent/ has a copy.
+claim before queue.remove(_, name) {
+  last queue.standing(_, checked_name) returned :already_sent and checked_name == name
+}
+
+claim never uses files except [
+  files.read,
+  store.lock,
+  store.save,
+  queue.create,
+  queue.mark_sent,
+  queue.remove,
+]
+
 claim never uses network except [feed.fetch_page, services.Services.submit]
 
 // Keeps a suppression list, and holds back mail to the addresses on it.
@@ -127,6 +171,8 @@ type Refusal = no_list | future_sign_up | bad_setting(LogLine)
 
 // Exits with 1 if a batch stays in the queue.
 fn run_sync(folder: Path, rate: services.Rate) -> u8 {
+  claim if succeeds and result == 0 { last sync.sync returned 0 }
+
   servers = services.from_env(rate) catch e { fail Refusal.bad_setting("{e}") }
   held = sync.sync(folder, servers)
   if held > 0 { 1 } else { 0 }

@@ -401,6 +401,24 @@ test "a batch with the name of an earlier one is held" {
   })
 }
 
+test "batches go out in the order of their names, and a hidden file isn't one" {
+  with_services(() => {
+    for name in ["b.json", ".c.json", "a.json", "10.json"] { enqueue(name, ["cat@example.com"]) }
+    expect run_command("sync").exit_code == 0
+    expect Peers.sent.keys() == ["10.json", "a.json", "b.json"] and is_queued(".c.json")
+  })
+}
+
+test "a redirect or an error doesn't confirm a batch" {
+  with_services(() => {
+    enqueue("1.json", ["cat@example.com"])
+    status: u16 = each(302, 307, 401, 409, 500)
+    set_peer_behavior("provider", Behavior { path: "/batches", response: :status(status) })
+    expect run_command("sync").exit_code == 1 and is_queued("1.json")
+    expect read_file("data/sent/1.json") is none
+  })
+}
+
 test "a batch that's in both folders isn't submitted again" {
   with_services(() => {
     enqueue("1.json", ["cat@example.com"])

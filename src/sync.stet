@@ -27,6 +27,11 @@ type Outcome = done | held(why: LogLine)
 
 // Returns the number of batches that were held.
 pub fn sync(folder: Path, services: Services) -> Int {
+  // If none was held, every batch that was in the queue has left it.
+  claim if succeeds and result == 0 {
+    last queue.names returned names and every name in names { has_left_queue(name) }
+  }
+
   queue.create(folder)
   _lock = store.lock(folder)
 
@@ -47,6 +52,7 @@ pub fn sync(folder: Path, services: Services) -> Int {
 
     invariant last store.load returned loaded
       and run.state.list.only_adds_to(store.or_empty(loaded).list)
+    invariant held >= 0 and (held > 0 or every done in names[..index] { has_left_queue(done) })
     invariant index > 0 or services.Services.submit never called
 
     // The last batch may have drawn bounces and complaints already.
@@ -174,6 +180,10 @@ fn Run.save(edit self) {
 }
 
 // ## Sending
+
+spec fn has_left_queue(batch_name: Str) -> Bool {
+  queue.mark_sent(name: batch_name) returned _ or queue.remove(name: batch_name) returned _
+}
 
 fn Run.send(self, name: Str) -> Outcome {
   standing = queue.standing(@folder, name) catch e { return :held("{e}") }
