@@ -37,6 +37,11 @@ claim before store.save(_, saved) {
   last store.load returned loaded and saved.list.keeps(store.or_empty(loaded).list)
 }
 
+// It has no other events than those and the ones that were pulled.
+claim before store.save(_, saved) {
+  last store.load returned loaded and sync.adds_only_pulled(saved.list, store.or_empty(loaded).list)
+}
+
 // A feed is always asked for the page after its latest one, in this run or the one that saved.
 claim before feed.fetch_page(_, source, cursor) {
   last store.load returned loaded

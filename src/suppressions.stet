@@ -54,8 +54,17 @@ pub spec fn Suppressions.only_adds_to(self, earlier: Suppressions) -> Bool {
   }
 }
 
+// Whether a list that takes account of this event takes account of the other one too.
+pub spec fn Event.stands_for(self, other: Event) -> Bool {
+  @address == other.address and @kind == other.kind and history.stands_for(@kind, @at, other.at)
+}
+
 pub fn Suppressions.merge(edit self, event: Event) {
   claim @includes(event)
+  claim every known: Event {
+    if @includes(known) { (old self).includes(known) or event.stands_for(known) }
+  }
+
   claim @only_adds_to(old self)
 
   claim every other: Address {
@@ -74,6 +83,12 @@ pub fn Suppressions.merge(edit self, event: Event) {
 
 pub fn Suppressions.merge_all(edit self, events: [Event]) {
   claim every event in events { @includes(event) }
+  claim every known: Event {
+    if @includes(known) {
+      (old self).includes(known) or any event in events { event.stands_for(known) }
+    }
+  }
+
   claim @only_adds_to(old self)
 
   for event in events { @merge(event) }

@@ -6,7 +6,7 @@ import ./feed
 import ./queue
 import ./services { Services, Source }
 import ./store { State }
-import ./suppressions { Suppressions }
+import ./suppressions { Event, Suppressions }
 
 pub type FeedFailure = unreadable(Source, error.Error) | stuck(Source)
 
@@ -52,6 +52,7 @@ pub fn sync(folder: Path, services: Services) -> Int {
 
     invariant last store.load returned loaded
       and run.state.list.only_adds_to(store.or_empty(loaded).list)
+      and adds_only_pulled(run.state.list, store.or_empty(loaded).list)
     invariant held >= 0 and (held > 0 or every done in names[..index] { has_left_queue(done) })
     invariant index > 0 or services.Services.submit never called
 
@@ -72,6 +73,17 @@ pub fn sync(folder: Path, services: Services) -> Int {
 pub spec fn includes_all_pulled(list: Suppressions) -> Bool {
   every feed.fetch_page(_, _, _) returned page {
     every event in page.events { list.includes(event) }
+  }
+}
+
+// Whether every event in the list was in an earlier one, or has been pulled.
+pub spec fn adds_only_pulled(list: Suppressions, earlier: Suppressions) -> Bool {
+  every known: Event {
+    not list.includes(known)
+      or earlier.includes(known)
+      or any feed.fetch_page(_, _, _) returned page {
+        any event in page.events { event.stands_for(known) }
+      }
   }
 }
 
@@ -115,6 +127,7 @@ fn Run.catch_up(edit self) {
     includes_all_pulled(@state.list) and @state.list.only_adds_to(old @state.list)
   }
 
+  claim if succeeds { adds_only_pulled(@state.list, old @state.list) }
   claim if succeeds {
     was_last_saved(@state)
       or (store.save never called and old @is_saved and identical(@state, old @state))
@@ -150,6 +163,7 @@ fn Run.pull(edit self, source: Source) {
   }
 
   claim includes_all_pulled(@state.list) and @state.list.only_adds_to(old @state.list)
+  claim adds_only_pulled(@state.list, old @state.list)
   claim if @is_saved { old @is_saved and identical(@state, old @state) }
 
   var visited = Set<Text>()
