@@ -261,6 +261,17 @@ test "someone who leaves straight after a lift gets no mail" {
   })
 }
 
+test "a time keeps its microseconds from one run to the next" {
+  with_services(() => {
+    left = json.object().put("type", "unsubscribe").put("address", "bob@example.com")
+    Peers.feeds["preferences"] = [left.put("at", "2027-02-01T00:00:00.000500900Z").finish()]
+    expect run_command("sync").exit_code == 0
+    expect run_command("lift bob@example.com --at 2027-02-01T00:00:00.000500Z").exit_code == 1
+    expect run_command("lift bob@example.com --at 2027-02-01T00:00:00.000501Z").exit_code == 0
+    expect not is_suppressed("bob@example.com")
+  })
+}
+
 test "what was pulled before a feed failed is kept" {
   with_services(() => {
     report("provider", "complaint", "ann@example.com")

@@ -35,16 +35,34 @@ pub data DamagedList { reason: json.Error }
 // Keeps out every other run that would change the folder, until the result is dropped.
 pub fn lock(folder: Path) -> io.Lock { io.lock("{folder}/") }
 
+fn list_file(folder: Path) -> Path { "{folder}/suppressions.json" }
+
 // Returns none if no list has been saved yet. A damaged list is never taken for an empty one.
 pub fn load(folder: Path) -> State? {
-  saved = io.read("{folder}/suppressions.json") catch io.Error { reason: :missing, .. } {
-    return none
+  claim before io.read(path, _) { path == list_file(folder) }
+  claim if succeeds and result is none { io.read failed io.Error { reason: :missing, .. } }
+  claim if succeeds and result is some(state) {
+    last io.read returned saved and json.means_as_saved(json.unmarked(saved), state)
   }
+
+  saved = io.read(list_file(folder)) catch io.Error { reason: :missing, .. } { return none }
 
   json.decode_saved<State>(saved) catch reason { fail DamagedList { reason } }
 }
 
 // The file is replaced whole, and survives a power cut once this returns.
 pub fn save(folder: Path, state: State) {
-  io.save("{folder}/suppressions.json", json.encode(state))
+  claim if succeeds { io.save returned _ }
+  claim before io.save(path, contents, is_durable) {
+    path == list_file(folder) and json.spells(contents, state) and is_durable
+  }
+
+  claim never uses files except [io.save]
+
+  io.save(list_file(folder), json.encode(state))
+}
+
+// The next run loads just what this one saved.
+pub proof fn saved_state_reads_back(state: State) {
+  claim json.decode_saved<State>(json.encode(state)) == state
 }
