@@ -43,4 +43,4 @@
 - A call is tried up to four times, within three minutes.
 - `sync` and `lift` wait for each other. `why` and `lift` use the saved list without pulling, and
   refuse a folder that has none. `sync` starts a missing list from the beginning of the feeds, and
-  refuses a damaged one.
+  refuses a damaged one. A file that's valid JSON but has no list in it counts as damaged.

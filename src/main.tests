@@ -382,6 +382,19 @@ test "nothing is submitted while a feed or the list can't be read" {
   })
 }
 
+test "a file that has lost its list isn't taken for an empty list" {
+  with_services(() => {
+    report("provider", "complaint", "ann@example.com")
+    enqueue("1.json", ["ann@example.com"])
+    damaged = each(`{}`, `{"provider_cursor":"1"}`, `{"provider_cursor":"1","list":{}}`)
+    write_file("data/suppressions.json", damaged)
+
+    run = run_command(each("sync", "why ann@example.com", "lift ann@example.com"))
+    expect run.exit_code == 2 and run.stderr.contains("suppressions.json is damaged")
+    expect Peers.sent.is_empty() and read_file("data/suppressions.json") == damaged
+  })
+}
+
 test "a batch that's malformed or refused stays queued, and the others go out" {
   with_services(() => {
     enqueue("1.json", ["cat@example.com", "Ann <ann@example.com>"])

@@ -47,7 +47,18 @@ pub fn load(folder: Path) -> State? {
 
   saved = io.read(list_file(folder)) catch io.Error { reason: :missing, .. } { return none }
 
-  json.decode_saved<State>(saved) catch reason { fail DamagedList { reason } }
+  decode(saved) catch reason { fail DamagedList { reason } }
+}
+
+// State's fields have defaults, so a file with cursors and no list would read as an empty list that
+// is past every complaint. These have none, and tell that from a list that really is empty.
+data Outline is Json { list: ListOutline }
+data ListOutline is Json { histories: Map<Text, json.RawJson> }
+
+fn decode(saved: [u8]) -> State {
+  state = json.decode_saved<State>(saved)
+  if state.list.is_empty() { _ = json.decode<Outline>(saved) }
+  state
 }
 
 // The file is replaced whole, and survives a power cut once this returns.

@@ -15,6 +15,8 @@ pub fn Suppressions.new() -> Suppressions {
   Suppressions {}
 }
 
+pub fn Suppressions.is_empty(self) -> Bool { @histories.is_empty() }
+
 pub fn Suppressions.history(self, of: Address) -> History { @histories.get(of) else History {} }
 
 pub fn Suppressions.suppresses(self, recipient: Address) -> Bool {
