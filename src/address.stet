@@ -43,6 +43,9 @@ pub fn is_plain(text: Str) -> Bool {
 
 // Returns the mailbox in a spelling such as "Ann <ann@example.com>", which bounce reports use.
 pub fn unwrapped(text: Str) -> Str {
+  // Otherwise a complaint could be filed under an address that isn't the recipient's.
+  tested claim if is_plain(text) { result == text }
+
   bracketed = unicode.trim(text).strip_suffix(">")?.cut_last('<').1
   unicode.trim(bracketed else text).trim_suffix(".")
 }

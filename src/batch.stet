@@ -12,6 +12,17 @@ Queued is Json
 
 // An unknown field is refused, since it may be a "cc" that the author expects to be sent.
 pub fn parse(bytes: [u8]) -> Batch {
+  // It has the file's message, and the normalized form of each of its recipients.
+  claim if succeeds {
+    last json.decode_strict<Queued>(source, _, _) returned queued
+      and source == bytes
+      and (result.from, result.subject, result.body) == (queued.from, queued.subject, queued.body)
+      and result.recipients.size == queued.recipients.size
+      and every i, recipient in result.recipients {
+        Str(recipient) == address.normalized(queued.recipients[i])
+      }
+  }
+
   Queued { from, subject, body, recipients } = json.decode_strict<Queued>(bytes)
   Batch { from, subject, body, recipients: recipients.map(text => address.normalize(text)) }
 }

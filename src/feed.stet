@@ -1,6 +1,7 @@
 // Reads a feed of events. The provider and the preference page have the same kind.
 import json { Json }
 import time
+import web
 import ./address
 import ./history { EventKind }
 import ./services { Services, Source }
@@ -18,6 +19,22 @@ ReportedEvent is Json { kind as "type" }
 
 // Returns the events that follow `cursor`, which is empty for the start of the feed.
 pub fn fetch_page(servers: Services, source: Source, cursor: Str) -> Page {
+  // The page has every event of the server's reply, and its word on whether there's more.
+  claim if succeeds {
+    last web.Client.get_json<ReportedPage> returned reported
+      and result.cursor == reported.cursor
+      and result.has_more == reported.has_more
+      and result.events.size == reported.events.size
+      and every i, event in result.events { is_read_from(event, reported.events[i]) }
+  }
+
+  claim before web.Client.get_json<ReportedPage>(api, _) {
+    identical(api, if source is :provider { servers.provider } else { servers.preferences })
+  }
+
+  claim web.Client.get_json.calls.size <= 1
+  claim never uses network except [web.Client.get_json]
+
   api = servers.client(source)
   reported = if cursor.is_empty() {
     api.get_json<ReportedPage>("/events")
@@ -25,16 +42,28 @@ pub fn fetch_page(servers: Services, source: Source, cursor: Str) -> Page {
     api.get_json<ReportedPage>("/events?after={cursor}")
   }
 
-  Page {
-    events: reported.events.map(to_event),
-    cursor: reported.cursor,
-    has_more: reported.has_more,
+  var events = List<Event>()
+  for done, next in reported.events {
+    invariant events.size == done
+    invariant every i, event in events { is_read_from(event, reported.events[i]) }
+
+    events.push(to_event(next))
   }
+
+  Page { events, cursor: reported.cursor, has_more: reported.has_more }
+}
+
+spec fn is_read_from(event: Event, reported: ReportedEvent) -> Bool {
+  event.kind == reported.kind
+    and event.at == reported.at.moment()
+    and Str(event.address) == address.normalized(address.unwrapped(reported.address))
 }
 
 // An address that makes no sense is kept too. Anyone can type one into the preference page, so it
 // mustn't stop the feed.
 fn to_event(reported: ReportedEvent) -> Event {
+  claim is_read_from(result, reported)
+
   mailbox = address.unwrapped(reported.address)
   if not address.is_plain(mailbox) {
     Log.line("syncer: an event is for {reported.address}, which no recipient can match")

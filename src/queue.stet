@@ -14,18 +14,27 @@ pub fn names(folder: Path) -> List<Text> {
     .filter(name => name.ends_with(".json") and not name.starts_with("."))
 }
 
-pub fn load(folder: Path, name: Str) -> Batch { batch.parse(io.read("{folder}/queue/{name}")) }
+fn queued_file(folder: Path, name: Str) -> Path { "{folder}/queue/{name}" }
+fn sent_file(folder: Path, name: Str) -> Path { "{folder}/sent/{name}" }
+
+pub fn load(folder: Path, name: Str) -> Batch {
+  claim before io.read(path, _) { path == queued_file(folder, name) }
+  claim before batch.parse(bytes) { last io.read returned contents and contents == bytes }
+  claim if succeeds { last batch.parse returned parsed and result == parsed }
+
+  batch.parse(io.read(queued_file(folder, name)))
+}
 
 // How a queued batch compares with the one of that name in sent/.
 pub type Standing = new | already_sent | name_reused
 
 pub fn standing(folder: Path, name: Str) -> Standing {
-  sent = io.read("{folder}/sent/{name}") catch io.Error { reason: :missing, .. } { return :new }
-  if sent == io.read("{folder}/queue/{name}") { :already_sent } else { :name_reused }
+  sent = io.read(sent_file(folder, name)) catch io.Error { reason: :missing, .. } { return :new }
+  if sent == io.read(queued_file(folder, name)) { :already_sent } else { :name_reused }
 }
 
-pub fn remove(folder: Path, name: Str) { io.remove("{folder}/queue/{name}") }
+pub fn remove(folder: Path, name: Str) { io.remove(queued_file(folder, name)) }
 
 pub fn mark_sent(folder: Path, name: Str) {
-  io.rename_new("{folder}/queue/{name}", "{folder}/sent/{name}")
+  io.rename_new(queued_file(folder, name), sent_file(folder, name))
 }

@@ -51,6 +51,19 @@ pub fn Services.client(self, source: Source) -> read web.Client {
 // Asks the provider to send a batch. Its name is the idempotency key, so a batch whose reply was
 // lost can be submitted again, in this run or a later one, and is still sent only once.
 pub fn Services.submit(self, name: Str, outgoing: Batch) {
+  // It posts just this batch to the provider, under its name, and succeeds only if that does.
+  claim before web.Client.request(api, path, call) {
+    identical(api, @provider)
+      and path == "/batches"
+      and call.method == "POST"
+      and call.headers == [("idempotency-key", name.percent_encode())]
+      and call.body is :json(body)
+      and json.spells(body, outgoing)
+  }
+
+  claim if succeeds { web.Client.request returned _ }
+  claim never uses network except [web.Client.request]
+
   key = name.percent_encode()
   body = json.encode(outgoing)
   call = web.Request { method: "POST", headers: [("idempotency-key", key)], body: :json(body) }
