@@ -527,3 +527,93 @@ test "two syncs and a lift at once submit each batch once, and lose no change" {
     expect is_suppressed("ann@example.com") and not is_suppressed("eve@example.com")
   })
 }
+
+test "whatever fails, a later run keeps the earlier runs' complaints and sign-ups" {
+  with_services(() => {
+    report("provider", "complaint", "ann@example.com")
+    report("preferences", "unsubscribe", "cat@example.com")
+    expect run_command("sync").exit_code == 0 and run_command("lift cat@example.com").exit_code == 0
+
+    report("preferences", "unsubscribe", "bob@example.com")
+    enqueue("1.json", ["ann@example.com", "bob@example.com", "cat@example.com"])
+    _ = simulate(() => run_command("sync"))
+    power_loss()
+    expect is_suppressed("ann@example.com") and not is_suppressed("cat@example.com")
+
+    expect run_command("sync").exit_code == 0
+    expect Peers.sent == Map.of_pairs<Text, List<Text>>([("1.json", ["cat@example.com"])])
+  })
+}
+
+// ## A model of many runs
+
+type Person = ann | bob
+type Feed = provider | preferences
+type Day = Int where 1 <= it <= 4  // With so few, ties are common.
+
+type Action =
+  | complain(Feed, Person)
+  | bounce_hard(Feed, Person)
+  | bounce_softly(Feed, Person, Day)
+  | leave(Feed, Person, Day)
+  | sign_up(Person, Day)
+  | send
+  | sync_while_down(Feed)
+  | lose_power
+
+type Actions = List<Action> where it.size <= 12
+
+// The rules as README.md words them. It knows nothing of runs, pages, cursors or the saved list.
+fn may_get_mail(person: Person, past: [Action]) -> Bool {
+  var soft_bounce_days = Set<Int>()
+  for action in past {
+    match action {
+      :complain(_, who) | :bounce_hard(_, who) if who == person => return false
+      :bounce_softly(_, who, day) if who == person => { soft_bounce_days.add(day) }
+      :leave(_, who, day) if who == person => {
+        has_returned = past.any(other => other is :sign_up(back, at) and back == who and at > day)
+        if not has_returned { return false }
+      }
+      else => {}
+    }
+  }
+
+  soft_bounce_days.size < 3
+}
+
+fn perform(action: Action, past: [Action]) {
+  match action {
+    :complain(from, who) => report(from.name, "complaint", "{who.name}@Example.com")
+    :bounce_hard(from, who) => report(from.name, "hard_bounce", "<{who.name}@example.com>")
+    :bounce_softly(from, who, day) =>
+      report(from.name, "soft_bounce", "{who.name}@example.com", day)
+    :leave(from, who, day) => report(from.name, "unsubscribe", "{who.name}@example.COM", day)
+    :sign_up(who, day) => {
+      expect run_command("lift {who.name}@example.com --at 2027-02-0{day}T00:00:00Z").stderr == ""
+    }
+    :send => {
+      name = "{past.size}.json"
+      enqueue(name, Person.all.map(person => "{person.name}@EXAMPLE.com"))
+      expect run_command("sync").exit_code == 0
+      allowed = Person.all.filter(person => may_get_mail(person, past))
+      expect (Peers.sent.get(name) else []) == allowed.map(person => "{person.name}@example.com")
+    }
+    :sync_while_down(down) => {
+      set_peer(down.name, :status(401))
+      expect run_command("sync").exit_code == 3
+      set_peer(down.name, :ok)
+    }
+    :lose_power => power_loss()
+  }
+}
+
+test "each batch goes to just those whom a model allows" (drawn: Actions, is_mild: Bool) {
+  // A complaint or a hard bounce hides everything else, so half of the runs have none.
+  var actions =
+    drawn.filter(action => not (is_mild and action is :complain(_, _) | :bounce_hard(_, _)))
+  actions.push(:send)
+  with_services(() => {
+    expect run_command("sync").exit_code == 0
+    for index, action in actions { perform(action, actions[..index]) }
+  })
+}
