@@ -1,6 +1,8 @@
 // syncer [--data DIR] sync [--rate N]
 // syncer [--data DIR] why ADDRESS
 // syncer [--data DIR] lift ADDRESS [--at TIME]
+//
+// The rules at the end of this file are proved of every command, including any that's added.
 import cli
 import io
 import time
@@ -12,142 +14,6 @@ import ./queue
 import ./services
 import ./store
 import ./sync
-
-// A submitted batch never contains an address that the saved list suppresses.
-claim before services.Services.submit(_, _, outgoing) {
-  last store.save(_, saved) returned _
-    and every recipient in outgoing.recipients { not saved.list.suppresses(recipient) }
-}
-
-// Every event that has been pulled is in that list by then.
-claim before services.Services.submit(_, _, _) {
-  last store.save(_, saved) returned _ and sync.includes_all_pulled(saved.list)
-}
-
-// Both feeds have been read to their ends by then, and again since any earlier batch, whether or
-// not the provider confirmed that one.
-claim before services.Services.submit(_, _, _) {
-  sync.has_read_both_feeds()
-    and (after services.Services.submit(_, _, _) returned _ { sync.has_read_both_feeds() })
-    and after services.Services.submit(_, _, _) failed _ { sync.has_read_both_feeds() }
-}
-
-// What's saved keeps every event that was loaded.
-claim before store.save(_, saved) {
-  last store.load returned loaded and saved.list.keeps(store.or_empty(loaded).list)
-}
-
-// It has no other events than those and the ones that were pulled.
-claim before store.save(_, saved) {
-  last store.load returned loaded and sync.adds_only_pulled(saved.list, store.or_empty(loaded).list)
-}
-
-// A feed is always asked for the page after its latest one, in this run or the one that saved.
-claim before feed.fetch_page(_, source, cursor) {
-  last store.load returned loaded
-    and sync.is_position(source, cursor, store.or_empty(loaded).cursor(source))
-}
-
-// No cursor is saved without the events before it, even when a feed has failed.
-claim before store.save(_, saved) {
-  sync.includes_all_pulled(saved.list)
-    and last store.load returned loaded
-    and every source: services.Source {
-      saved.cursor(source) == store.or_empty(loaded).cursor(source)
-        or sync.was_given(source, saved.cursor(source))
-    }
-}
-
-// A saved sign-up is the one that was loaded, or the one that `lift` was given, if that's later.
-claim before store.save(_, saved) {
-  last store.load returned loaded and every person: Address {
-    was = store.or_empty(loaded).list.history(person).resubscribed_at
-    now = saved.list.history(person).resubscribed_at
-    now == was or (now is some(at) and at >= (was else at) and was_asked_to_lift(person, at))
-  }
-}
-
-// Whether the command line gave this sign-up, and its time isn't in the future.
-spec fn was_asked_to_lift(person: Address, at: Moment) -> Bool {
-  (any Clock.now() returned now { at <= now })
-    and any cli.read<Options>(_, _, _, _, _) returned options {
-      options.command is :lift(text, given)
-        and Str(person) == address.normalized(text)
-        and if given.at is some(time) { at == time.moment() } else { Clock.now returned at }
-    }
-}
-
-// Nobody gets mail whose complaint or hard bounce the run has pulled, or whose unsubscribe it has
-// pulled, unless a sign-up from after that was already on the list.
-claim before services.Services.submit(_, _, outgoing) {
-  last store.load returned loaded and every feed.fetch_page(_, _, _) returned page {
-    every event in page.events {
-      not outgoing.recipients.has(event.address)
-        or event.kind is :soft_bounce
-        or (event.kind is :unsubscribe
-          and store.or_empty(loaded).list.history(event.address).cancels(event.at))
-    }
-  }
-}
-
-// It was loaded just once, from the same folder, and after that folder was locked.
-claim before store.save(folder, _) {
-  store.load.calls.size == 1
-    and store.load(folder) returned _
-    and store.lock(folder) returned _
-    and after store.lock(_) returned _ { store.load called }
-}
-
-// Nobody who was suppressed when the run began gets mail.
-claim before services.Services.submit(_, _, outgoing) {
-  last store.load returned loaded and every recipient in outgoing.recipients {
-    not store.or_empty(loaded).list.suppresses(recipient)
-  }
-}
-
-// What's submitted is the queued batch of that name, with everyone who isn't suppressed, once each.
-claim before services.Services.submit(_, name, outgoing) {
-  last store.save(_, saved) returned _
-    and last queue.load(_, loaded_name) returned queued
-    and loaded_name == name
-    and outgoing == Batch { ..queued, recipients: outgoing.recipients }
-    and (every recipient in outgoing.recipients {
-      queued.recipients.has(recipient) and outgoing.recipients.count_of(recipient) == 1
-    })
-    and every recipient in queued.recipients {
-      saved.list.suppresses(recipient) or outgoing.recipients.has(recipient)
-    }
-}
-
-// No batch is submitted if sent/ has one of that name.
-claim before services.Services.submit(_, name, _) {
-  last queue.standing(_, checked_name) returned :new and checked_name == name
-}
-
-// A batch moves to sent/ only if the provider has confirmed it, or everyone in it is suppressed.
-claim before queue.mark_sent(_, name) {
-  services.Services.submit(name: name) returned _
-    or (last store.save(_, saved) returned _
-      and last queue.load(_, loaded_name) returned queued
-      and loaded_name == name
-      and every recipient in queued.recipients { saved.list.suppresses(recipient) })
-}
-
-// A batch is removed only if sent/ has a copy.
-claim before queue.remove(_, name) {
-  last queue.standing(_, checked_name) returned :already_sent and checked_name == name
-}
-
-claim never uses files except [
-  files.read,
-  store.lock,
-  store.save,
-  queue.create,
-  queue.mark_sent,
-  queue.remove,
-]
-
-claim never uses network except [feed.fetch_page, services.Services.submit]
 
 // Keeps a suppression list, and holds back mail to the addresses on it.
 data Options {
@@ -235,3 +101,149 @@ fn main() -> u8 {
     }
   }
 }
+
+// ## Rules: who gets no mail
+
+// A submitted batch never contains an address that the saved list suppresses.
+claim before services.Services.submit(_, _, outgoing) {
+  last store.save(_, saved) returned _
+    and every recipient in outgoing.recipients { not saved.list.suppresses(recipient) }
+}
+
+// Every event that has been pulled is in that list by then.
+claim before services.Services.submit(_, _, _) {
+  last store.save(_, saved) returned _ and sync.includes_all_pulled(saved.list)
+}
+
+// Nobody who was suppressed when the run began gets mail.
+claim before services.Services.submit(_, _, outgoing) {
+  last store.load returned loaded and every recipient in outgoing.recipients {
+    not store.or_empty(loaded).list.suppresses(recipient)
+  }
+}
+
+// Nobody gets mail whose complaint or hard bounce the run has pulled, or whose unsubscribe it has
+// pulled, unless a sign-up from after that was already on the list.
+claim before services.Services.submit(_, _, outgoing) {
+  last store.load returned loaded and every feed.fetch_page(_, _, _) returned page {
+    every event in page.events {
+      not outgoing.recipients.has(event.address)
+        or event.kind is :soft_bounce
+        or (event.kind is :unsubscribe
+          and store.or_empty(loaded).list.history(event.address).cancels(event.at))
+    }
+  }
+}
+
+// ## Rules: reading the feeds
+
+// Both feeds have been read to their ends by then, and again since any earlier batch, whether or
+// not the provider confirmed that one.
+claim before services.Services.submit(_, _, _) {
+  sync.has_read_both_feeds()
+    and (after services.Services.submit(_, _, _) returned _ { sync.has_read_both_feeds() })
+    and after services.Services.submit(_, _, _) failed _ { sync.has_read_both_feeds() }
+}
+
+// A feed is always asked for the page after its latest one, in this run or the one that saved.
+claim before feed.fetch_page(_, source, cursor) {
+  last store.load returned loaded
+    and sync.is_position(source, cursor, store.or_empty(loaded).cursor(source))
+}
+
+// No cursor is saved without the events before it, even when a feed has failed.
+claim before store.save(_, saved) {
+  sync.includes_all_pulled(saved.list)
+    and last store.load returned loaded
+    and every source: services.Source {
+      saved.cursor(source) == store.or_empty(loaded).cursor(source)
+        or sync.was_given(source, saved.cursor(source))
+    }
+}
+
+// ## Rules: what's saved
+
+// What's saved keeps every event that was loaded.
+claim before store.save(_, saved) {
+  last store.load returned loaded and saved.list.keeps(store.or_empty(loaded).list)
+}
+
+// It has no other events than those and the ones that were pulled.
+claim before store.save(_, saved) {
+  last store.load returned loaded and sync.adds_only_pulled(saved.list, store.or_empty(loaded).list)
+}
+
+// A saved sign-up is the one that was loaded, or the one that `lift` was given, if that's later.
+claim before store.save(_, saved) {
+  last store.load returned loaded and every person: Address {
+    was = store.or_empty(loaded).list.history(person).resubscribed_at
+    now = saved.list.history(person).resubscribed_at
+    now == was or (now is some(at) and at >= (was else at) and was_asked_to_lift(person, at))
+  }
+}
+
+// Whether the command line gave this sign-up, and its time isn't in the future.
+spec fn was_asked_to_lift(person: Address, at: Moment) -> Bool {
+  (any Clock.now() returned now { at <= now })
+    and any cli.read<Options>(_, _, _, _, _) returned options {
+      options.command is :lift(text, given)
+        and Str(person) == address.normalized(text)
+        and if given.at is some(time) { at == time.moment() } else { Clock.now returned at }
+    }
+}
+
+// The list was loaded just once, from the folder that it's saved in, and after that was locked.
+claim before store.save(folder, _) {
+  store.load.calls.size == 1
+    and store.load(folder) returned _
+    and store.lock(folder) returned _
+    and after store.lock(_) returned _ { store.load called }
+}
+
+// ## Rules: who gets mail
+
+// What's submitted is the queued batch of that name, with everyone who isn't suppressed, once each.
+claim before services.Services.submit(_, name, outgoing) {
+  last store.save(_, saved) returned _
+    and last queue.load(_, loaded_name) returned queued
+    and loaded_name == name
+    and outgoing == Batch { ..queued, recipients: outgoing.recipients }
+    and (every recipient in outgoing.recipients {
+      queued.recipients.has(recipient) and outgoing.recipients.count_of(recipient) == 1
+    })
+    and every recipient in queued.recipients {
+      saved.list.suppresses(recipient) or outgoing.recipients.has(recipient)
+    }
+}
+
+// No batch is submitted if sent/ has one of that name.
+claim before services.Services.submit(_, name, _) {
+  last queue.standing(_, checked_name) returned :new and checked_name == name
+}
+
+// A batch moves to sent/ only if the provider has confirmed it, or everyone in it is suppressed.
+claim before queue.mark_sent(_, name) {
+  services.Services.submit(name: name) returned _
+    or (last store.save(_, saved) returned _
+      and last queue.load(_, loaded_name) returned queued
+      and loaded_name == name
+      and every recipient in queued.recipients { saved.list.suppresses(recipient) })
+}
+
+// A batch is removed only if sent/ has a copy.
+claim before queue.remove(_, name) {
+  last queue.standing(_, checked_name) returned :already_sent and checked_name == name
+}
+
+// ## Rules: no other way to write or send
+
+claim never uses files except [
+  files.read,
+  store.lock,
+  store.save,
+  queue.create,
+  queue.mark_sent,
+  queue.remove,
+]
+
+claim never uses network except [feed.fetch_page, services.Services.submit]
