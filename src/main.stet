@@ -128,9 +128,7 @@ claim before services.Services.submit(_, _, outgoing) {
   last store.load returned loaded and every feed.fetch_page(_, _, _) returned page {
     every event in page.events {
       not outgoing.recipients.has(event.address)
-        or event.kind is :soft_bounce
-        or (event.kind is :unsubscribe
-          and store.or_empty(loaded).list.history(event.address).cancels(event.at))
+        or store.or_empty(loaded).list.allows_mail_after(event)
     }
   }
 }

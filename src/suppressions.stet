@@ -40,6 +40,12 @@ pub proof fn included_events_suppress(list: Suppressions, event: Event) {
       and resubscribed > event.at)
 }
 
+// Whether mail may still go to the address after this event.
+pub spec fn Suppressions.allows_mail_after(self, event: Event) -> Bool {
+  event.kind is :soft_bounce
+    or (event.kind is :unsubscribe and @history(event.address).cancels(event.at))
+}
+
 // Whether the list takes account of every event that an earlier one did.
 pub spec fn Suppressions.keeps(self, earlier: Suppressions) -> Bool {
   every event: Event {
@@ -52,6 +58,7 @@ pub spec fn Suppressions.only_adds_to(self, earlier: Suppressions) -> Bool {
   @keeps(earlier) and every person: Address {
     (now, was) = (@history(person), earlier.history(person))
     now.resubscribed_at == was.resubscribed_at
+      and (@suppresses(person) or not earlier.suppresses(person))
       and history.strength(now.reason()) >= history.strength(was.reason())
   }
 }

@@ -2,6 +2,7 @@
 import error
 import printf
 import tasks
+import ./address { Address }
 import ./feed
 import ./queue
 import ./services { Services, Source }
@@ -58,6 +59,11 @@ pub fn sync(folder: Path, services: Services) -> Int {
 
     // The last batch may have drawn bounces and complaints already.
     if index > 0 { run.catch_up() }
+
+    // Without this step, main's rule about those who were already suppressed is slow to prove.
+    prove last store.load returned loaded and every person: Address {
+      run.state.list.suppresses(person) or not store.or_empty(loaded).list.suppresses(person)
+    }
 
     if run.send(name) is :held(why) {
       Log.line("syncer: {name} stays in the queue: {why}")
