@@ -43,12 +43,7 @@ pub fn fetch_page(servers: Services, source: Source, cursor: Str) -> Page {
   }
 
   var events = List<Event>()
-  for done, next in reported.events {
-    invariant events.size == done
-    invariant every i, event in events { is_read_from(event, reported.events[i]) }
-
-    events.push(to_event(next))
-  }
+  for next in reported.events { events.push(to_event(next)) }
 
   Page { events, cursor: reported.cursor, has_more: reported.has_more }
 }
