@@ -89,6 +89,9 @@ fn run(options: Options) -> u8 {
 }
 
 fn main() -> u8 {
+  // A sync that holds a batch, or fails partway, never looks like a success.
+  claim if result == 0 { sync.sync never called or last sync.sync returned 0 }
+
   options = cli.read<Options>("syncer") catch e { return cli.report(e) }
   run(options) catch failure {
     match failure {
