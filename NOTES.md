@@ -20,6 +20,8 @@
 5. Normalizing an address lowercases its domain, leaves its local part unchanged, and gives the same
    result when applied twice.
 6. Everyone in a batch who isn't suppressed gets it, and nobody gets it twice.
+7. Both feeds are read to their ends before each batch, and no page is skipped.
+8. A save never loses an event or a sign-up that an earlier run saved.
 
 ## Other rules
 - Events and sign-ups are ordered by when they happened, not by when they arrived, and an unsubscribe

@@ -55,20 +55,53 @@ answer a repeat with a 2xx even if it has fewer or more recipients.
 
 ## What's proved, and what's tested
 
-Proved:
-- No batch is submitted with an address that the list suppresses, as it was last saved. That list
-  has every event of every page that the run has read.
-- Such an event leaves its address suppressed if it's a complaint, a hard bounce, or an unsubscribe
-  with no later sign-up.
-- The reason follows the order above, and merging an event never lowers it.
-- Recording a sign-up clears only that address's unsubscribe, and only an earlier one.
+The rules about a whole run are at the end of src/main.stet, and hold for every command.
+
+**Proved of each batch that's submitted:**
+- Both feeds have been read to their ends first, and again since the run's previous batch. No page
+  is skipped: each request uses the cursor of that feed's previous page, or else the saved one.
+- The list has been saved, with every event of those pages, and suppresses none of the recipients.
+- No recipient was suppressed when the run began. None has a complaint or a hard bounce in those
+  pages, or an unsubscribe that no later sign-up cancels.
+- It has the queued batch's message, and everyone in it who isn't suppressed, once each. It's posted
+  to the provider with its name as the idempotency key.
+
+**Proved of the queue:** a batch moves to sent/ only if the provider has confirmed it, or everyone
+in it is suppressed. If `sync` exits with 0, every batch that it listed has left the queue.
+
+**Proved of each list that's saved,** even after a feed has failed:
+- It keeps every event that was loaded, has every one that was pulled, and has no others. An
+  address's latest complaint, hard bounce or unsubscribe stands for the earlier ones of its kind.
+- A sign-up is never lost or moved back. Only `lift` adds one, for the address that it was given, at
+  the time in `--at` or else the clock's, and never in the future.
+- Its JSON reads back as the same list and cursors. A run starts without one only if the file is
+  missing.
+
+**Proved of one address:**
+- Each reason applies exactly when its events are on record, which for soft bounces means three
+  within 30 days. The reason follows the order above, and merging an event never lowers it.
+- A sign-up clears only that address's unsubscribe, and only an earlier one, even if the unsubscribe
+  is pulled afterwards.
 - Normalizing lowercases the domain, leaves the local part unchanged, and gives the same result when
   applied twice.
-- Filtering a batch keeps everyone who isn't suppressed, once each, and adds nobody.
 
-Checked at run time: every address in the list or in a batch is normalized, and every queued
+**Where the proofs stop.** They're about one run, and end at the calls that read and write a file or
+make a request. They take the servers' word that a feed has no more, and that a batch was accepted.
+An event that a feed gets after its last page was read can't stop the next batch, which may be
+retried for three minutes. The proofs don't say that a run finishes, or that a good batch is never
+held.
+
+**Checked at run time:** every address in the list or in a batch is normalized, and every queued
 recipient is a plain address.
 
-Only tested: reading and writing the JSON of pages, batches and the list; following the cursors;
-counting soft bounces; that the list survives kills, power cuts and runs at the same time; that every
-batch goes out, and only once; the rate limit; and what the commands print and exit with.
+**Only tested:**
+- the names of the JSON fields, and refusing a malformed page or batch or a damaged list
+- which addresses count as plain, and taking an event's address out of a wrapper such as `Name <…>`
+- which URL and token each server gets, how a cursor goes into a URL, and the files' paths
+- which files count as batches, their order, and recognizing one in sent/ or moving one there
+- that the list survives kills, power cuts and runs at the same time
+- that every good batch goes out, and only once, which also depends on the provider's keys
+- retries and the rate limit
+- what the commands print, and their other exit codes
+
+One test compares sequences of events, lifts, syncs, outages and power cuts with a plain model.
