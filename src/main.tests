@@ -4,7 +4,7 @@ import tasks
 import server/scenarios {
   Behavior, FakeResponse, PeerRequest, Peers, checkpoint, peer_address, power_loss, set_disk_fault,
   set_peer, set_peer_behavior, CommandResult, check_all_or_nothing, check_concurrent, read_file,
-  run_command, write_file,
+  remove_file, run_command, start_command, wait_for, write_file,
 }
 
 with scenarios
@@ -542,6 +542,42 @@ test "whatever fails, a later run keeps the earlier runs' complaints and sign-up
 
     expect run_command("sync").exit_code == 0
     expect Peers.sent == Map.of_pairs<Text, List<Text>>([("1.json", ["cat@example.com"])])
+  })
+}
+
+// ## Changing the queue during a run
+
+// Runs a sync, and makes a change while the provider is slow to confirm the first batch.
+fn sync_during(change: fn()) -> CommandResult {
+  set_peer_behavior("provider", Behavior { path: "/batches", delay: 10s })
+  since = checkpoint()
+  process = start_command("sync")
+  wait_for(5s, () => not since.outgoing_calls("POST").is_empty())
+  change()
+  exit_code = process.wait_for_exit(1m) else panic("the sync ends")
+  CommandResult { exit_code, stdout: process.stdout(), stderr: process.stderr() }
+}
+
+test "a batch that replaces one that's being sent is held, and sent/ has the one that went out" {
+  with_services(() => {
+    enqueue("1.json", ["cat@example.com"])
+    expect sync_during(() => enqueue("1.json", ["dan@example.com"])) == CommandResult {
+      exit_code: 1,
+      stdout: "1.json: 1 submitted, 0 suppressed\n",
+      stderr: "syncer: 1.json stays in the queue: it changed while the earlier version was sent\n",
+    }
+
+    expect read_file("data/sent/1.json") == batch_json(["cat@example.com"])
+    expect read_file("data/queue/1.json") == batch_json(["dan@example.com"])
+  })
+}
+
+test "a batch that's removed while it's being sent is recorded, and doesn't stop the others" {
+  with_services(() => {
+    for name in ["1.json", "2.json"] { enqueue(name, ["cat@example.com"]) }
+    summary = "1.json: 1 submitted, 0 suppressed\n2.json: 1 submitted, 0 suppressed\n"
+    expect sync_during(() => remove_file("data/queue/1.json")) == CommandResult { stdout: summary }
+    expect read_file("data/sent/1.json") == batch_json(["cat@example.com"])
   })
 }
 
