@@ -4,7 +4,7 @@ import tasks
 import server/scenarios {
   Behavior, FakeResponse, PeerRequest, Peers, checkpoint, peer_address, power_loss, set_disk_fault,
   set_peer, set_peer_behavior, CommandResult, check_all_or_nothing, check_concurrent, read_file,
-  remove_file, run_command, start_command, wait_for, write_file,
+  remove_file, run_command, start_command, wait, wait_for, write_file,
 }
 
 with scenarios
@@ -578,6 +578,37 @@ test "a batch that's removed while it's being sent is recorded, and doesn't stop
     summary = "1.json: 1 submitted, 0 suppressed\n2.json: 1 submitted, 0 suppressed\n"
     expect sync_during(() => remove_file("data/queue/1.json")) == CommandResult { stdout: summary }
     expect read_file("data/sent/1.json") == batch_json(["cat@example.com"])
+  })
+}
+
+type Edit = replace | rewrite_unchanged | spoil | remove
+
+test "however and whenever a batch is edited, sent/ has just what went out, and nothing is lost" {
+  with_services(() => {
+    names: [Str] = ["1.json", "2.json"]
+    for name in names { enqueue(name, ["cat@example.com"]) }
+    edited = names[each(0..2)]
+    written: Text? = match each(Edit.all) {
+      :replace => batch_json(["dan@example.com"])
+      :rewrite_unchanged => batch_json(["cat@example.com"])
+      :spoil => "\{"
+      :remove => none
+    }
+
+    // The run makes four calls to the provider. The edit comes during any of them, or afterwards.
+    set_peer_behavior("provider", Behavior { delay: 10s })
+    process = start_command("sync")
+    wait(5s + 10s * each(0..=4))
+    path = "data/queue/{edited}"
+    if written is some(text) { write_file(path, text) } else { remove_file(path) }
+    expect process.wait_for_exit(1m) is some(0 | 1)
+
+    for name in names {
+      expect read_file("data/sent/{name}") == Peers.sent.get(name).map(sent => batch_json(sent))
+      expect name == edited or Peers.sent.has(name)
+    }
+
+    expect written is none or written == (read_file(path) else read_file("data/sent/{edited}"))
   })
 }
 
