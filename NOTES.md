@@ -41,6 +41,9 @@
 - Recipients are submitted in normalized form. A batch with none left is moved to sent/ without a call.
 - A batch that's malformed, refused or unconfirmed stays in the queue and doesn't stop the others.
   An unconfirmed one may have been sent, so don't rename it.
+- If a batch's file is replaced or removed while it's being sent, sent/ gets a copy of the version
+  that was read, which only its owner can read. A replacement is held. A batch that's removed during
+  a run but before its turn isn't sent, and is reported as held.
 - A queued batch with the name of one in sent/ is removed if they're identical, and otherwise held.
 - A call is tried up to four times, within three minutes.
 - `sync` and `lift` wait for each other. `why` and `lift` use the saved list without pulling, and

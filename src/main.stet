@@ -208,11 +208,11 @@ claim before services.Services.submit(_, name, outgoing) {
   last store.save(_, saved) returned _
     and last queue.load(_, loaded_name) returned queued
     and loaded_name == name
-    and outgoing == Batch { ..queued, recipients: outgoing.recipients }
+    and outgoing == Batch { ..queued.batch, recipients: outgoing.recipients }
     and (every recipient in outgoing.recipients {
-      queued.recipients.has(recipient) and outgoing.recipients.count_of(recipient) == 1
+      queued.batch.recipients.has(recipient) and outgoing.recipients.count_of(recipient) == 1
     })
-    and every recipient in queued.recipients {
+    and every recipient in queued.batch.recipients {
       saved.list.suppresses(recipient) or outgoing.recipients.has(recipient)
     }
 }
@@ -223,12 +223,19 @@ claim before services.Services.submit(_, name, _) {
 }
 
 // A batch moves to sent/ only if the provider has confirmed it, or everyone in it is suppressed.
-claim before queue.mark_sent(_, name) {
+claim before queue.mark_sent(_, name, _) {
   services.Services.submit(name: name) returned _
     or (last store.save(_, saved) returned _
       and last queue.load(_, loaded_name) returned queued
       and loaded_name == name
-      and every recipient in queued.recipients { saved.list.suppresses(recipient) })
+      and every recipient in queued.batch.recipients { saved.list.suppresses(recipient) })
+}
+
+// What goes there is the batch that was loaded, and not one that has taken its name since.
+claim before queue.mark_sent(_, name, contents) {
+  last queue.load(_, loaded_name) returned queued
+    and loaded_name == name
+    and queued.contents == contents
 }
 
 // A batch is removed only if sent/ has a copy.

@@ -17,12 +17,19 @@ pub fn names(folder: Path) -> List<Text> {
 fn queued_file(folder: Path, name: Str) -> Path { "{folder}/queue/{name}" }
 fn sent_file(folder: Path, name: Str) -> Path { "{folder}/sent/{name}" }
 
-pub fn load(folder: Path, name: Str) -> Batch {
+// A batch, and the contents of the file that it was read from.
+pub data Loaded { batch: Batch, contents: List<u8> }
+
+pub fn load(folder: Path, name: Str) -> Loaded {
   claim before io.read(path, _) { path == queued_file(folder, name) }
   claim before batch.parse(bytes) { last io.read returned contents and contents == bytes }
-  claim if succeeds { last batch.parse returned parsed and result == parsed }
+  claim if succeeds { last batch.parse returned parsed and result.batch == parsed }
+  claim if succeeds {
+    last io.read returned contents and result.contents == contents
+  }
 
-  batch.parse(io.read(queued_file(folder, name)))
+  contents = io.read(queued_file(folder, name))
+  Loaded { batch: batch.parse(contents), contents }
 }
 
 // How a queued batch compares with the one of that name in sent/.
@@ -35,6 +42,35 @@ pub fn standing(folder: Path, name: Str) -> Standing {
 
 pub fn remove(folder: Path, name: Str) { io.remove(queued_file(folder, name)) }
 
-pub fn mark_sent(folder: Path, name: Str) {
-  io.rename_new(queued_file(folder, name), sent_file(folder, name))
+// Whether a batch that's done is out of the queue, or another has taken its name there.
+pub type Departure = left_queue | replaced
+
+// Puts the batch that was loaded with these contents in sent/. Whoever writes batches doesn't take
+// the lock, so its file may have been replaced or removed since.
+pub fn mark_sent(folder: Path, name: Str, contents: [u8]) -> Departure {
+  // Nothing else is put there, so a file is only moved if it has just been seen to be that batch.
+  claim before io.rename_new(from, _, _) {
+    last io.read(path, _) returned seen and path == from and seen == contents
+  }
+
+  claim before io.save_private(_, saved) { saved == contents }
+  claim never uses files except [files.read, io.rename_new, io.save_private]
+
+  // It has left the queue only if it was moved, or its file is gone.
+  claim if succeeds and result is :left_queue {
+    io.rename_new returned _ or io.read failed io.Error { reason: :missing, .. }
+  }
+
+  queued: List<u8>? = io.read(queued_file(folder, name)) catch io.Error { reason: :missing, .. } {
+    none
+  }
+
+  if queued is some(seen) and seen == contents {
+    io.rename_new(queued_file(folder, name), sent_file(folder, name))
+    return :left_queue
+  }
+
+  // The copy is private, since the original's permissions have gone with it.
+  io.save_private(sent_file(folder, name), contents)
+  if queued is none { :left_queue } else { :replaced }
 }

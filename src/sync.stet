@@ -202,7 +202,8 @@ fn Run.save(edit self) {
 // ## Sending
 
 spec fn has_left_queue(batch_name: Str) -> Bool {
-  queue.mark_sent(name: batch_name) returned _ or queue.remove(name: batch_name) returned _
+  queue.mark_sent(name: batch_name) returned :left_queue
+    or queue.remove(name: batch_name) returned _
 }
 
 fn Run.send(self, name: Str) -> Outcome {
@@ -224,15 +225,18 @@ fn Run.send(self, name: Str) -> Outcome {
 
 fn Run.submit(self, name: Str) -> Outcome {
   queued = queue.load(@folder, name) catch e { return :held("{e}") }
-  outgoing = queued.filter(@state.list)
+  outgoing = queued.batch.filter(@state.list)
   if not outgoing.recipients.is_empty() {
     @services.submit(name, outgoing) catch e { return :held("the provider didn't confirm it: {e}") }
   }
 
-  queue.mark_sent(@folder, name)
-  suppressed = queued.recipients.count(recipient => @state.list.suppresses(recipient))
+  departure = queue.mark_sent(@folder, name, queued.contents)
+  suppressed = queued.batch.recipients.count(recipient => @state.list.suppresses(recipient))
   report(name, "{outgoing.recipients.size} submitted, {suppressed} suppressed")
-  :done
+  match departure {
+    :left_queue => :done
+    :replaced => :held("it changed while the earlier version was sent")
+  }
 }
 
 fn report(name: Str, news: Str) {
