@@ -36,7 +36,13 @@ pub fn load(folder: Path, name: Str) -> Loaded {
 pub type Standing = new | already_sent | name_reused
 
 pub fn standing(folder: Path, name: Str) -> Standing {
-  sent = io.read(sent_file(folder, name)) catch io.Error { reason: :missing, .. } { return :new }
+  if not io.exists(sent_file(folder, name)) { return :new }
+
+  // A batch that was a link may lead nowhere from sent/, but its name is still taken.
+  sent = io.read(sent_file(folder, name)) catch io.Error { reason: :missing, .. } {
+    return :name_reused
+  }
+
   if sent == io.read(queued_file(folder, name)) { :already_sent } else { :name_reused }
 }
 
