@@ -43,6 +43,14 @@ test "other ways to write a mailbox aren't plain" {
   )
 }
 
+test "an address with an invisible character isn't plain, even if Unicode calls that printable" {
+  // These are a grapheme joiner, a Hangul filler and two variation selectors.
+  hidden = each("\u{34f}", "\u{3164}", "\u{fe0f}", "\u{e0100}")
+  expect not is_plain(
+    each("ann@example.com{hidden}", "ann@exam{hidden}ple.com", "{hidden}ann@example.com")
+  )
+}
+
 test "a wrapped address is unwrapped" {
   wrapped = each(
     "Ann@example.com",
