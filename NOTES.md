@@ -34,8 +34,8 @@
 - An event's address loses any surrounding spaces, `Name <…>` wrapper and final dot. If it still
   isn't a plain address, it's kept with a warning, and matches nobody.
 - A domain's Unicode and `xn--` spellings are different addresses.
-- A recipient has to be a plain address, with no name, spaces, quotes or brackets. A batch with any
-  other, or with an unknown field, stays in the queue.
+- A recipient has to be a plain address, with no name, spaces, quotes, brackets or invisible
+  characters. A batch with any other, or with an unknown field, stays in the queue.
 - Batches go out in the order of their names. Only files that end in .json and don't start with a dot
   count, so write a batch under another name and then rename it.
 - Recipients are submitted in normalized form. A batch with none left is moved to sent/ without a call.

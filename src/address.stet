@@ -54,4 +54,5 @@ pub fn unwrapped(text: Str) -> Str {
 fn is_address_syntax(c: Char) -> Bool {
   c is ' ' | '<' | '>' | '(' | ')' | '[' | ']' | ',' | ';' | ':' | '"' | '\\'
     or not unicode.is_printable(c)
+    or unicode.is_default_ignorable(c)
 }
