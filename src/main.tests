@@ -443,6 +443,26 @@ test "a redirect or an error doesn't confirm a batch" {
   })
 }
 
+// Returns how many times a batch is posted to a provider that always refuses it like this.
+fn count_tries(status: u16, headers: List<(Text, Text)> = []) -> Int {
+  enqueue("1.json", ["cat@example.com"])
+  set_peer_behavior("provider", Behavior { path: "/batches", response: :status(status), headers })
+  since = checkpoint()
+  expect run_command("sync").exit_code == 1 and is_queued("1.json")
+  since.outgoing_calls("POST").size
+}
+
+test "a batch is tried four times" {
+  with_services(() => { expect count_tries(each(429, 500, 502, 503, 504)) == 4 })
+}
+
+test "a batch isn't tried again more than three minutes after it was filtered" {
+  with_services(() => {
+    (seconds, tries) = each((170, 2), (181, 1))
+    expect count_tries(429, [("retry-after", "{seconds}")]) == tries
+  })
+}
+
 test "a batch that's in both folders isn't submitted again" {
   with_services(() => {
     enqueue("1.json", ["cat@example.com"])
