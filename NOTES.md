@@ -10,6 +10,24 @@
 - **Is `Ann@example.com` the same person as `ann@example.com`?** Not here, because SPEC.md leaves
   the local part unchanged. Most mail hosts disagree, so a complaint from one spelling doesn't stop
   mail to the other.
+- **Are a domain's other spellings the same domain?** Not here, because SPEC.md only lowercases it.
+  So a complaint from `bücher.de` doesn't stop mail to `xn--bcher-kva.de`, nor one from `example.com`
+  to `example。com` or `ｅxample.com`. Converting domains by IDNA would change the saved list's keys.
+- **Should an event whose address can't be made out stop the run?** It only draws one warning, so a
+  complaint for `ann@example.com (Ann)`, `rfc822; ann@example.com` or `<ann@example.com>.` doesn't
+  stop mail to Ann. Of `Ann <…>, Bob <…>`, only Bob counts, with no warning. Stopping would let one
+  typo on the preference page hold all mail, and guessing could suppress the wrong person.
+- **Should an unconfirmed batch be held once it's edited?** It's submitted again under the same key.
+  If the provider did take the first version, it drops the new one, which `sync` reports as
+  submitted. The same goes for a name that's used again after sent/ was cleared, or in another data
+  folder. Holding an edited batch would take a saved mark for each try, and a way to clear it.
+- **Should `sync` refuse a missing list when sent/ has batches, or a feed at a new URL?** It rebuilds
+  the first from the feeds, and goes on from the old cursor in the second, both without a warning. So
+  it mails a complainer whose event the feed has expired, or has before that cursor.
+- **Should `lift` require `--at`?** Without it the sign-up is dated now, which also cancels an
+  unsubscribe made since the real one, even one that isn't pulled yet. No command undoes a lift.
+- **Should `why` say that the feeds haven't been read?** It answers from whatever is saved. A first
+  `sync` that fails saves a partial or empty list, and `why` then calls a complainer "not suppressed".
 
 ## Rules that must always hold
 1. A submitted batch never contains an address whose normalized form is suppressed.
@@ -40,7 +58,7 @@
   count, so write a batch under another name and then rename it.
 - Recipients are submitted in normalized form. A batch with none left is moved to sent/ without a call.
 - A batch that's malformed, refused or unconfirmed stays in the queue and doesn't stop the others.
-  An unconfirmed one may have been sent, so don't rename it.
+  An unconfirmed one may have been sent, so don't rename or edit it.
 - If a batch's file is replaced or removed while it's being sent, sent/ gets a copy of the version
   that was read, which only its owner can read. A replacement is held. A batch that's removed during
   a run but before its turn isn't sent, and is reported as held.

@@ -67,7 +67,9 @@ The rules about a whole run are at the end of src/main.stet, and hold for every 
   to the provider with its name as the idempotency key.
 
 **Proved of the queue:** a batch moves to sent/ only if the provider has confirmed it, or everyone
-in it is suppressed. If `sync` exits with 0, every batch that it listed has left the queue.
+in it is suppressed. What goes there is the version that was read for sending, even if its file was
+replaced or removed during the call. If `sync` exits with 0, every batch that it listed has left
+the queue.
 
 **Proved of each list that's saved,** even after a feed has failed:
 - It keeps every event that was loaded, has every one that was pulled, and has no others. An
@@ -88,8 +90,11 @@ in it is suppressed. If `sync` exits with 0, every batch that it listed has left
 **Where the proofs stop.** They're about one run, and end at the calls that read and write a file or
 make a request. They take the servers' word that a feed has no more, and that a batch was accepted.
 An event that a feed gets after its last page was read can't stop the next batch, which may be
-retried for three minutes. The proofs don't say that a run finishes, or that a good batch is never
-held.
+retried for three minutes. The provider confirms a name, so after an unconfirmed try, the version
+that it sent may be an earlier one. A file that's replaced in the moment between its last reading and
+its move or removal isn't noticed. An event only counts for a recipient with the same normalized
+address, and NOTES.md lists spellings that differ. The proofs don't say that a run finishes, or that
+a good batch is never held.
 
 **Checked at run time:** every address in the list or in a batch is normalized, and every queued
 recipient is a plain address.
@@ -98,7 +103,7 @@ recipient is a plain address.
 - the names of the JSON fields, and refusing a malformed page or batch or a damaged list
 - which addresses count as plain, and taking an event's address out of a wrapper such as `Name <…>`
 - which URL and token each server gets, how a cursor goes into a URL, and the files' paths
-- which files count as batches, their order, and recognizing one in sent/ or moving one there
+- which files count as batches, their order, and recognizing one in sent/
 - that the list survives kills, power cuts and runs at the same time
 - that every good batch goes out, and only once, which also depends on the provider's keys
 - retries and the rate limit
