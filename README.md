@@ -103,7 +103,7 @@ recipient is a plain address.
 - the names of the JSON fields, and refusing a malformed page or batch or a damaged list
 - which addresses count as plain, and taking an event's address out of a wrapper such as `Name <…>`
 - which URL and token each server gets, how a cursor goes into a URL, and the files' paths
-- which files count as batches, their order, and recognizing one in sent/
+- which files count as batches, their order, recognizing one in sent/, and that each gets there
 - that the list survives kills, power cuts and runs at the same time
 - that every good batch goes out, and only once, which also depends on the provider's keys
 - retries and the rate limit
