@@ -86,6 +86,27 @@ test "a sign-up has to be after the unsubscribe, and not in the future" {
   })
 }
 
+test "lift has to be told when the sign-up was, so that a newer unsubscribe stands" {
+  with_saved_list(() => {
+    list = """
+      \{"provider_cursor":"c4","preferences_cursor":"c9","list":\{"histories":\{
+        "ann@example.com":\{"unsubscribed_at":"2026-12-20T09:00:00.000Z","soft_bounces":[]\}
+      \}\}\}
+      """
+    write_file("data/suppressions.json", list)
+    run = run_command("lift ann@example.com")
+    expect run.exit_code == 2 and run.stdout == "" and run.stderr.contains("--at")
+    expect read_file("data/suppressions.json") == list
+
+    left = "ann@example.com is suppressed:\n  unsubscribe, last at 2026-12-20T09:00:00.000Z\n"
+    expect run_command("why ann@example.com") == CommandResult { stdout: left }
+    expect run_command("lift ann@example.com --at 2026-12-15T12:00:00Z")
+      == CommandResult { exit_code: 1, stdout: left }
+    expect run_command("lift ann@Example.COM --at 2026-12-21T12:00:00Z")
+      == CommandResult { stdout: "ann@example.com is not suppressed\n" }
+  })
+}
+
 test "a wrong folder or a wrapped address is never called unsuppressed" {
   with_saved_list(() => {
     expect run_command("--data elsewhere why bob@example.com")
