@@ -183,13 +183,14 @@ claim before store.save(_, saved) {
   }
 }
 
-// Whether the command line gave this sign-up, and its time isn't in the future.
+// Whether the command line gave this sign-up and its time, which isn't in the future.
 spec fn was_asked_to_lift(person: Address, at: Moment) -> Bool {
   (any Clock.now() returned now { at <= now })
     and any cli.read<Options>(_, _, _, _, _) returned options {
       options.command is :lift(text, given)
         and Str(person) == address.normalized(text)
-        and if given.at is some(time) { at == time.moment() } else { Clock.now returned at }
+        and given.at is some(time)
+        and at == time.moment()
     }
 }
 
