@@ -24,8 +24,6 @@
 - **Should `sync` refuse a missing list when sent/ has batches, or a feed at a new URL?** It rebuilds
   the first from the feeds, and goes on from the old cursor in the second, both without a warning. So
   it mails a complainer whose event the feed has expired, or has before that cursor.
-- **Should `lift` require `--at`?** Without it the sign-up is dated now, which also cancels an
-  unsubscribe made since the real one, even one that isn't pulled yet. No command undoes a lift.
 - **Should `why` say that the feeds haven't been read?** It answers from whatever is saved. A first
   `sync` that fails saves a partial or empty list, and `why` then calls a complainer "not suppressed".
 
@@ -45,7 +43,7 @@
 - Events and sign-ups are ordered by when they happened, not by when they arrived, and an unsubscribe
   wins a tie. So one that a feed dates in the future can't be lifted until then.
 - A sign-up can't be dated in the future. It's recorded even if the address isn't unsubscribed, and
-  then cancels an earlier unsubscribe that's pulled later.
+  then cancels an earlier unsubscribe that's pulled later. No command undoes it.
 - Soft bounces for one address at the same instant count as one.
 - A page with an unknown event type or a missing field stops the run, since it may hide a complaint.
   The pages before it are kept.

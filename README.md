@@ -28,7 +28,7 @@ Build it with `stet release -o out/syncer`, and ship the whole of out/. Then:
   to run again after any failure. Give every batch a name that has never been used. `--rate N` is
   the provider's limit in calls a minute, and is 600 by default.
 - `lift` records that the person signed up again, and prints what still applies. `--at` is when they
-  did so, and is now by default. Give it, so that an unsubscribe made since then still stands.
+  did so, and is required, so that an unsubscribe made since then still stands.
 - `--data DIR` uses another folder in place of data/. The list is its suppressions.json.
 
 | Exit code | Meaning |
@@ -75,7 +75,7 @@ the queue.
 - It keeps every event that was loaded, has every one that was pulled, and has no others. An
   address's latest complaint, hard bounce or unsubscribe stands for the earlier ones of its kind.
 - A sign-up is never lost or moved back. Only `lift` adds one, for the address that it was given, at
-  the time in `--at` or else the clock's, and never in the future.
+  the time in `--at`, and never in the future.
 - Its JSON reads back as the same list and cursors. A run starts without one only if the file is
   missing.
 

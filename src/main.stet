@@ -1,6 +1,6 @@
 // syncer [--data DIR] sync [--rate N]
 // syncer [--data DIR] why ADDRESS
-// syncer [--data DIR] lift ADDRESS [--at TIME]
+// syncer [--data DIR] lift ADDRESS --at TIME
 //
 // The rules at the end of this file are proved of every command, including any that's added.
 import cli
@@ -31,7 +31,7 @@ data Sync {
 }
 
 data Lift {
-  at: time.Timestamp?,  // when they signed up, as in 2027-03-01T09:00:00Z (default: now)
+  at: time.Timestamp,  // when they signed up, as in 2027-03-01T09:00:00Z
 }
 
 Options is cli.Cli { folder as "--data DIR", command as "COMMAND" }
@@ -84,7 +84,7 @@ fn run(options: Options) -> u8 {
   match options.command {
     :sync(given) => run_sync(folder, given.rate)
     :why(text) => why(folder, address.normalize(text))
-    :lift(text, given) => lift(folder, address.normalize(text), given.at?.moment() else Clock.now())
+    :lift(text, given) => lift(folder, address.normalize(text), given.at.moment())
   }
 }
 
@@ -189,8 +189,7 @@ spec fn was_asked_to_lift(person: Address, at: Moment) -> Bool {
     and any cli.read<Options>(_, _, _, _, _) returned options {
       options.command is :lift(text, given)
         and Str(person) == address.normalized(text)
-        and given.at is some(time)
-        and at == time.moment()
+        and at == given.at.moment()
     }
 }
 

@@ -29,6 +29,9 @@ const bob_is_unsubscribed = """
 
   """
 
+// The command for someone who signed up again just as the test began.
+fn lift_command(person: Str) -> Text { "lift {person} --at 2027-03-01T09:00:00Z" }
+
 fn with_saved_list(scene: fn()) {
   scenarios.run(main, autostart: false, files: [("data/suppressions.json", saved_list)], scene)
 }
@@ -55,7 +58,7 @@ test "why lists every reason, strongest first" {
 test "lift clears an unsubscribe" {
   with_saved_list(() => {
     cleared = CommandResult { stdout: "bob@example.com is not suppressed\n" }
-    expect run_command("lift bob@Example.com") == cleared
+    expect run_command(lift_command("bob@Example.com")) == cleared
     expect run_command("why bob@example.com") == cleared
   })
 }
@@ -69,7 +72,8 @@ test "lift clears nothing else, and says what's left" {
         repeated soft bounces, last at 2027-01-03T00:00:00.000Z
 
       """
-    expect run_command("lift ann@example.com") == CommandResult { exit_code: 1, stdout: left }
+    expect run_command(lift_command("ann@example.com"))
+      == CommandResult { exit_code: 1, stdout: left }
     expect run_command("why ann@example.com") == CommandResult { stdout: left }
     expect run_command("why bob@example.com").stdout == bob_is_unsubscribed
   })
@@ -119,7 +123,7 @@ test "a wrong folder or a wrapped address is never called unsuppressed" {
 test "a damaged list is reported and left alone" {
   with_saved_list(() => {
     write_file("data/suppressions.json", saved_list[..40])
-    run = run_command("{each("why", "lift")} bob@example.com")
+    run = run_command(each("why bob@example.com", lift_command("bob@example.com")))
     expect run.exit_code == 2 and run.stderr.contains("suppressions.json is damaged")
     expect read_file("data/suppressions.json") == saved_list[..40]
   })
@@ -128,13 +132,15 @@ test "a damaged list is reported and left alone" {
 const both_explained: List<Text> = ["why ann@example.com", "why bob@example.com"]
 
 test "whatever fails, a lift is saved whole or not at all" {
-  with_saved_list(() => check_all_or_nothing("lift bob@example.com", reads: both_explained))
+  with_saved_list(
+    () => check_all_or_nothing(lift_command("bob@example.com"), reads: both_explained)
+  )
 }
 
 test "two commands at once act as if one ran after the other" {
   with_saved_list(() => {
-    second = each("lift ann@example.com", "why bob@example.com")
-    check_concurrent("lift bob@example.com", second, reads: both_explained)
+    second = each(lift_command("ann@example.com"), "why bob@example.com")
+    check_concurrent(lift_command("bob@example.com"), second, reads: both_explained)
   })
 }
 
@@ -274,7 +280,8 @@ test "an unsubscribe that's pulled after a lift counts only if it happened after
 
 test "someone who leaves straight after a lift gets no mail" {
   with_services(() => {
-    expect run_command("sync").exit_code == 0 and run_command("lift bob@example.com").exit_code == 0
+    expect run_command("sync").exit_code == 0
+      and run_command(lift_command("bob@example.com")).exit_code == 0
     left = json.object().put("type", "unsubscribe").put("address", "bob@example.com")
     Peers.feeds["preferences"] = [left.put("at", "2027-03-01T09:00:30Z").finish()]
     enqueue("1.json", ["bob@example.com"])
@@ -364,7 +371,7 @@ test "a complaint that an earlier run pulled is kept, whatever else is saved" {
   with_services(() => {
     report("provider", "complaint", "ann@example.com")
     expect run_command("sync").exit_code == 0
-    expect run_command("lift bob@example.com").exit_code == 0
+    expect run_command(lift_command("bob@example.com")).exit_code == 0
 
     report("provider", "soft_bounce", "ann@example.com", 2)
     enqueue("1.json", ["ann@example.com", "cat@example.com"])
@@ -384,7 +391,8 @@ test "a bounce from one batch is kept out of the next" {
 test "someone whose unsubscribe was lifted gets mail again" {
   with_services(() => {
     report("preferences", "unsubscribe", "bob@example.com")
-    expect run_command("sync").exit_code == 0 and run_command("lift bob@example.com").exit_code == 0
+    expect run_command("sync").exit_code == 0
+      and run_command(lift_command("bob@example.com")).exit_code == 0
     enqueue("bienvenue à bord.json", ["bob@example.com"])
     expect run_command("sync").exit_code == 0
     expect Peers.sent["bienvenue%20%C3%A0%20bord.json"] == ["bob@example.com"]
@@ -410,7 +418,7 @@ test "a file that has lost its list isn't taken for an empty list" {
     damaged = each(`{}`, `{"provider_cursor":"1"}`, `{"provider_cursor":"1","list":{}}`)
     write_file("data/suppressions.json", damaged)
 
-    run = run_command(each("sync", "why ann@example.com", "lift ann@example.com"))
+    run = run_command(each("sync", "why ann@example.com", lift_command("ann@example.com")))
     expect run.exit_code == 2 and run.stderr.contains("suppressions.json is damaged")
     expect Peers.sent.is_empty() and read_file("data/suppressions.json") == damaged
   })
@@ -560,7 +568,7 @@ test "two syncs and a lift at once submit each batch once, and lose no change" {
     report("provider", "complaint", "ann@example.com")
     enqueue("1.json", ["ann@example.com", "cat@example.com"])
     since = checkpoint()
-    commands: [Str] = ["sync", "lift eve@example.com", "sync"]
+    commands: List<Text> = ["sync", lift_command("eve@example.com"), "sync"]
     runs = simulate(only: [], () => tasks.map_index(3, i => run_command(commands[i])))
 
     expect runs.all(run => run.exit_code == 0)
@@ -573,7 +581,8 @@ test "whatever fails, a later run keeps the earlier runs' complaints and sign-up
   with_services(() => {
     report("provider", "complaint", "ann@example.com")
     report("preferences", "unsubscribe", "cat@example.com")
-    expect run_command("sync").exit_code == 0 and run_command("lift cat@example.com").exit_code == 0
+    expect run_command("sync").exit_code == 0
+      and run_command(lift_command("cat@example.com")).exit_code == 0
 
     report("preferences", "unsubscribe", "bob@example.com")
     enqueue("1.json", ["ann@example.com", "bob@example.com", "cat@example.com"])

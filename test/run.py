@@ -79,9 +79,10 @@ assert run("sync") == f"all.json: {len(allowed)} submitted, {EVENTS - len(allowe
 assert submitted == {"all.json": allowed}
 
 complained = "User0@example.com is suppressed:\n  complaint, last at 2020-01-01T00:00:00.000Z\n"
+signed_up = ["--at", "2020-01-02T00:00:00Z"]
 assert run("why", "User0@Example.com") == complained
-assert run("lift", "User0@example.com", exit_code=1) == complained
-assert run("lift", "User2@example.com") == "User2@example.com is not suppressed\n"
+assert run("lift", "User0@example.com", *signed_up, exit_code=1) == complained
+assert run("lift", "User2@example.com", *signed_up) == "User2@example.com is not suppressed\n"
 
 enqueue("welcome.json", [0, 1, 2])
 assert run("sync") == "welcome.json: 1 submitted, 2 suppressed\n"
