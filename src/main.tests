@@ -310,6 +310,27 @@ test "what was pulled before a feed failed is kept" {
   })
 }
 
+const may_be_behind = "syncer: the list may be behind, since the last sync couldn't read a feed\n"
+
+test "why and lift warn after a feed has failed, until a sync has read both" {
+  with_services(() => {
+    report("provider", "complaint", "ann@example.com")
+    set_peer("provider", :status(401))
+    expect run_command("sync").exit_code == 3
+
+    unsure = CommandResult { stdout: "ann@example.com is not suppressed\n", stderr: may_be_behind }
+    expect run_command("why ann@example.com") == unsure
+    expect run_command(lift_command("bob@example.com"))
+      == CommandResult { stdout: "bob@example.com is not suppressed\n", stderr: may_be_behind }
+    expect run_command("why ann@example.com") == unsure
+
+    set_peer("provider", :ok)
+    expect run_command("sync").exit_code == 0
+    complained = "ann@example.com is suppressed:\n  complaint, last at 2027-02-01T00:00:00.000Z\n"
+    expect run_command("why ann@example.com") == CommandResult { stdout: complained }
+  })
+}
+
 test "a page that can't be read is asked for again, and isn't skipped" {
   with_services(() => {
     for day in 1..=2 { report("provider", "hard_bounce", "ann@example.com", day) }
