@@ -409,6 +409,21 @@ test "a bounce from one batch is kept out of the next" {
   })
 }
 
+test "a feed that fails in any way between two batches leaves a warning" {
+  with_services(() => {
+    for name in ["1.json", "2.json"] { enqueue(name, ["cat@example.com"]) }
+    failure = each(
+      Behavior { path: "/events", response: :status(503) },
+      Behavior { path: "/events", response: :drop },
+      Behavior { path: "/events", body: "<html>" },
+      Behavior { path: "/events", body: `{"events":[],"cursor":"0","has_more":true}` },
+    )
+    failing = each("provider", "preferences")
+    expect sync_during(() => set_peer_behavior(failing, failure)).exit_code == 3
+    expect run_command("why cat@example.com").stderr == may_be_behind
+  })
+}
+
 test "someone whose unsubscribe was lifted gets mail again" {
   with_services(() => {
     report("preferences", "unsubscribe", "bob@example.com")
@@ -719,6 +734,12 @@ fn may_get_mail(person: Person, past: [Action]) -> Bool {
   soft_bounce_days.size < 3
 }
 
+// What `why` and `lift` should print on standard error.
+fn warning_after(past: [Action]) -> Text {
+  last_sync = past.last_where(action => action is :send | :sync_while_down(_))
+  if last_sync is some(:sync_while_down(_)) { may_be_behind } else { "" }
+}
+
 fn perform(action: Action, past: [Action]) {
   match action {
     :complain(from, who) => report(from.name, "complaint", "{who.name}@Example.com")
@@ -727,7 +748,8 @@ fn perform(action: Action, past: [Action]) {
       report(from.name, "soft_bounce", "{who.name}@example.com", day)
     :leave(from, who, day) => report(from.name, "unsubscribe", "{who.name}@example.COM", day)
     :sign_up(who, day) => {
-      expect run_command("lift {who.name}@example.com --at 2027-02-0{day}T00:00:00Z").stderr == ""
+      run = run_command("lift {who.name}@example.com --at 2027-02-0{day}T00:00:00Z")
+      expect run.stderr == warning_after(past)
     }
     :send => {
       name = "{past.size}.json"
@@ -752,6 +774,9 @@ test "each batch goes to just those whom a model allows" (drawn: Actions, is_mil
   actions.push(:send)
   with_services(() => {
     expect run_command("sync").exit_code == 0
-    for index, action in actions { perform(action, actions[..index]) }
+    for index, action in actions {
+      perform(action, actions[..index])
+      expect run_command("why ann@example.com").stderr == warning_after(actions[..index + 1])
+    }
   })
 }
