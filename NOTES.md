@@ -24,8 +24,6 @@
 - **Should `sync` refuse a missing list when sent/ has batches, or a feed at a new URL?** It rebuilds
   the first from the feeds, and goes on from the old cursor in the second, both without a warning. So
   it mails a complainer whose event the feed has expired, or has before that cursor.
-- **Should `why` say that the feeds haven't been read?** It answers from whatever is saved. A first
-  `sync` that fails saves a partial or empty list, and `why` then calls a complainer "not suppressed".
 
 ## Rules that must always hold
 1. A submitted batch never contains an address whose normalized form is suppressed.

@@ -29,6 +29,8 @@ Build it with `stet release -o out/syncer`, and ship the whole of out/. Then:
   the provider's limit in calls a minute, and is 600 by default.
 - `lift` records that the person signed up again, and prints what still applies. `--at` is when they
   did so, and is required, so that an unsubscribe made since then still stands.
+- After a `sync` fails to read a feed, `why` and `lift` warn on standard error that the list may be
+  behind, until a `sync` has read both feeds to their ends.
 - `--data DIR` uses another folder in place of data/. The list is its suppressions.json.
 
 | Exit code | Meaning |
@@ -76,6 +78,8 @@ the queue.
   address's latest complaint, hard bounce or unsubscribe stands for the earlier ones of its kind.
 - A sign-up is never lost or moved back. Only `lift` adds one, for the address that it was given, at
   the time in `--at`, and never in the future.
+- If `sync` saves it without having read both feeds to their ends, it's marked as behind, and `lift`
+  leaves that mark alone. Printing the warning is only tested.
 - Its JSON reads back as the same list and cursors. A run starts without one only if the file is
   missing.
 

@@ -49,8 +49,16 @@ fn run_sync(folder: Path, rate: services.Rate) -> u8 {
   if held > 0 { 1 } else { 0 }
 }
 
-// An operator who names the wrong folder mustn't be told that nobody is suppressed.
-fn load_existing(folder: Path) -> store.State { store.load(folder) else fail Refusal.no_list }
+// An operator mustn't be led to think that nobody is suppressed, by naming the wrong folder or by
+// a feed that couldn't be read.
+fn load_existing(folder: Path) -> store.State {
+  state = store.load(folder) else fail Refusal.no_list
+  if state.is_behind {
+    Log.line("syncer: the list may be behind, since the last sync couldn't read a feed")
+  }
+
+  state
+}
 
 fn why(folder: Path, subject: Address) -> u8 {
   Console.print(explain(subject, load_existing(folder).list.history(subject)))
@@ -159,6 +167,17 @@ claim before store.save(_, saved) {
     and every source: services.Source {
       saved.cursor(source) == store.or_empty(loaded).cursor(source)
         or sync.was_given(source, saved.cursor(source))
+    }
+}
+
+// A list that's saved is marked as behind unless both feeds have just been read to their ends.
+// A command that reads no feed leaves the mark as it was.
+claim before store.save(_, saved) {
+  last store.load returned loaded
+    and if feed.fetch_page never called {
+      saved.is_behind == store.or_empty(loaded).is_behind
+    } else {
+      saved.is_behind or sync.has_read_both_feeds()
     }
 }
 

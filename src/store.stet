@@ -9,6 +9,7 @@ pub data State {
   provider_cursor: Text = "",
   preferences_cursor: Text = "",
   list: Suppressions = Suppressions.new(),
+  is_behind: Bool = false,  // a sync failed to read a feed, and none has read both since
 }
 
 pub State is Json { is_saved = true }

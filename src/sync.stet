@@ -143,11 +143,11 @@ fn Run.catch_up(edit self) {
     @pull(:provider)
     @pull(:preferences)
   } catch failure {
-    @save()  // The pages before the failure are kept.
+    @save(is_behind: true)  // The pages before the failure are kept.
     fail failure
   }
 
-  @save()
+  @save(is_behind: false)
 }
 
 fn Run.pull(edit self, source: Source) {
@@ -193,8 +193,9 @@ fn Run.pull(edit self, source: Source) {
 }
 
 // A run saves at least once, since the last one may have died before its save was durable.
-fn Run.save(edit self) {
-  if @is_saved { return }
+fn Run.save(edit self, is_behind: Bool) {
+  if @is_saved and @state.is_behind == is_behind { return }
+  @state.is_behind = is_behind
   store.save(@folder, @state)
   @is_saved = true
 }
