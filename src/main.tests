@@ -388,6 +388,21 @@ test "sync submits each batch without its suppressed addresses, and moves it to 
   })
 }
 
+test "an event stops mail to every plain address in it" {
+  with_services(() => {
+    report("provider", "complaint", "rfc822;ann@Example.COM")
+    report("provider", "unsubscribe", "Bob <bob@example.com>, <dan@example.com>.")
+    report("provider", "hard_bounce", "cat at example.com")
+    enqueue("1.json", ["ann@example.com", "bob@example.com", "cat@example.com", "dan@example.com"])
+    expect run_command("sync") == CommandResult {
+      stdout: "1.json: 1 submitted, 3 suppressed\n",
+      stderr: "syncer: an event is for \"cat at example.com\", which no recipient can match\n",
+    }
+
+    expect Peers.sent["1.json"] == ["cat@example.com"]
+  })
+}
+
 test "a complaint that an earlier run pulled is kept, whatever else is saved" {
   with_services(() => {
     report("provider", "complaint", "ann@example.com")
