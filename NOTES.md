@@ -13,10 +13,6 @@
 - **Are a domain's other spellings the same domain?** Not here, because SPEC.md only lowercases it.
   So a complaint from `bücher.de` doesn't stop mail to `xn--bcher-kva.de`, nor one from `example.com`
   to `example。com` or `ｅxample.com`. Converting domains by IDNA would change the saved list's keys.
-- **Should an event whose address can't be made out stop the run?** It only draws one warning, so a
-  complaint for `ann@example.com (Ann)`, `rfc822; ann@example.com` or `<ann@example.com>.` doesn't
-  stop mail to Ann. Of `Ann <…>, Bob <…>`, only Bob counts, with no warning. Stopping would let one
-  typo on the preference page hold all mail, and guessing could suppress the wrong person.
 - **Should an unconfirmed batch be held once it's edited?** It's submitted again under the same key.
   If the provider did take the first version, it drops the new one, which `sync` reports as
   submitted. The same goes for a name that's used again after sent/ was cleared, or in another data
@@ -36,6 +32,7 @@
 6. Everyone in a batch who isn't suppressed gets it, and nobody gets it twice.
 7. Both feeds are read to their ends before each batch, and no page is skipped.
 8. A save never loses an event or a sign-up that an earlier run saved.
+9. An event counts for every plain address in it, and for no other.
 
 ## Other rules
 - Events and sign-ups are ordered by when they happened, not by when they arrived, and an unsubscribe
@@ -45,8 +42,6 @@
 - Soft bounces for one address at the same instant count as one.
 - A page with an unknown event type or a missing field stops the run, since it may hide a complaint.
   The pages before it are kept.
-- An event's address loses any surrounding spaces, `Name <…>` wrapper and final dot. If it still
-  isn't a plain address, it's kept with a warning, and matches nobody.
 - A domain's Unicode and `xn--` spellings are different addresses.
 - A recipient has to be a plain address, with no name, spaces, quotes, brackets or invisible
   characters. A batch with any other, or with an unknown field, stays in the queue.

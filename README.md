@@ -51,6 +51,11 @@ beginning, and `GET /events?after=CURSOR`, which goes on from an earlier page's 
 The types are `complaint`, `hard_bounce`, `unsubscribe` and `soft_bounce`. A page may be up to
 16 MiB.
 
+An event's address is split at white space and at each of `< > ( ) [ ] , ; : " \`, and a final dot is
+taken off each piece. The event counts for every piece that's a plain address, so one for
+`rfc822; ann@example.com` counts for Ann. If none is, it's kept with a warning, and matches nobody.
+A batch's recipients have to be plain addresses as they stand.
+
 The provider also has `POST /batches`, whose body is like a queued batch. The `Idempotency-Key` is
 the batch's file name, percent-encoded. The provider has to send at most once for each key, and to
 answer a repeat with a 2xx even if it has fewer or more recipients.
@@ -105,7 +110,7 @@ recipient is a plain address.
 
 **Only tested:**
 - the names of the JSON fields, and refusing a malformed page or batch or a damaged list
-- which addresses count as plain, and taking an event's address out of a wrapper such as `Name <…>`
+- which addresses count as plain, and finding them in an event's address
 - which URL and token each server gets, how a cursor goes into a URL, and the files' paths
 - which files count as batches, their order, recognizing one in sent/, and that each gets there
 - that the list survives kills, power cuts and runs at the same time

@@ -38,21 +38,23 @@ pub fn is_plain(text: Str) -> Bool {
   not local.is_empty()
     and not domain.has('@')
     and domain.split('.').all(label => not label.is_empty())
-    and not text.chars.any(is_address_syntax)
+    and not text.chars.any(c => is_separator(c) or is_invisible(c))
 }
 
-// Returns the mailbox in a spelling such as "Ann <ann@example.com>", which bounce reports use.
-pub fn unwrapped(text: Str) -> Str {
+// Returns the mailboxes in a spelling such as "rfc822; ann@example.com" or
+// "Ann <ann@example.com>, Bob <bob@example.com>", which bounce reports use.
+pub fn mailboxes(text: Str) -> List<Str> {
   // Otherwise a complaint could be filed under an address that isn't the recipient's.
-  tested claim if is_plain(text) { result == text }
+  tested claim if is_plain(text) { result == [text] }
 
-  bracketed = unicode.trim(text).strip_suffix(">")?.cut_last('<').1
-  unicode.trim(bracketed else text).trim_suffix(".")
+  unicode.split_where(text, is_separator).map(piece => piece.trim_suffix(".")).filter(is_plain)
 }
 
-// Whether this character may wrap an address, separate it from another or hide in it.
-fn is_address_syntax(c: Char) -> Bool {
-  c is ' ' | '<' | '>' | '(' | ')' | '[' | ']' | ',' | ';' | ':' | '"' | '\\'
-    or not unicode.is_printable(c)
-    or unicode.is_default_ignorable(c)
+// Whether this character may wrap an address, or separate it from another.
+fn is_separator(c: Char) -> Bool {
+  c.is_space() or c is '<' | '>' | '(' | ')' | '[' | ']' | ',' | ';' | ':' | '"' | '\\'
+}
+
+fn is_invisible(c: Char) -> Bool {
+  not unicode.is_printable(c) or unicode.is_default_ignorable(c)
 }

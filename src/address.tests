@@ -58,15 +58,18 @@ test "a wrapped address is unwrapped" {
     "<Ann@example.com>",
     "Ann Lee <Ann@example.com> ",
     "Ann@example.com.",
+    "<Ann@example.com>.",
+    "Ann@example.com (Ann)",
+    "rfc822; Ann@example.com",
   )
-  expect unwrapped(wrapped) == "Ann@example.com"
+  expect mailboxes(wrapped) == ["Ann@example.com"]
 }
 
 test "unwrapping leaves a plain address alone, whatever it starts or ends with" {
   for code in 0..=0x3000 {  // The last of Unicode's spaces is U+3000.
     c = Char.of(u32(code)) else continue
     for text in ["{c}ann@example.com", "ann@example.com{c}", "{c}ann@example.com>"] {
-      if is_plain(text) { expect unwrapped(text) == text }
+      if is_plain(text) { expect mailboxes(text) == [text] }
     }
   }
 }

@@ -19,13 +19,15 @@ ReportedEvent is Json { kind as "type" }
 
 // Returns the events that follow `cursor`, which is empty for the start of the feed.
 pub fn fetch_page(servers: Services, source: Source, cursor: Str) -> Page {
-  // The page has every event of the server's reply, and its word on whether there's more.
+  // The page has every event of the server's reply, for each address that it counts for, and has
+  // no others. It has the server's word on whether there's more.
   claim if succeeds {
     last web.Client.get_json<ReportedPage> returned reported
       and result.cursor == reported.cursor
       and result.has_more == reported.has_more
-      and result.events.size == reported.events.size
-      and every i, event in result.events { is_read_from(event, reported.events[i]) }
+      and every event: Event {
+        result.events.has(event) == any given in reported.events { is_read_from(event, given) }
+      }
   }
 
   claim before web.Client.get_json<ReportedPage>(api, _) {
@@ -43,26 +45,39 @@ pub fn fetch_page(servers: Services, source: Source, cursor: Str) -> Page {
   }
 
   var events = List<Event>()
-  for next in reported.events { events.push(to_event(next)) }
+  for index, next in reported.events {
+    invariant every event: Event {
+      events.has(event) == any given in reported.events[..index] { is_read_from(event, given) }
+    }
+
+    events.append(to_events(next))
+  }
 
   Page { events, cursor: reported.cursor, has_more: reported.has_more }
 }
 
 spec fn is_read_from(event: Event, reported: ReportedEvent) -> Bool {
+  mailboxes = address.mailboxes(reported.address)
   event.kind == reported.kind
     and event.at == reported.at.moment()
-    and Str(event.address) == address.normalized(address.unwrapped(reported.address))
+    and if mailboxes.is_empty() {
+      Str(event.address) == address.normalized(reported.address)
+    } else {
+      any mailbox in mailboxes { Str(event.address) == address.normalized(mailbox) }
+    }
 }
 
 // An address that makes no sense is kept too. Anyone can type one into the preference page, so it
 // mustn't stop the feed.
-fn to_event(reported: ReportedEvent) -> Event {
-  claim is_read_from(result, reported)
+fn to_events(reported: ReportedEvent) -> List<Event> {
+  claim every event: Event { result.has(event) == is_read_from(event, reported) }
 
-  mailbox = address.unwrapped(reported.address)
-  if not address.is_plain(mailbox) {
+  var subjects = address.mailboxes(reported.address)
+  if subjects.is_empty() {
     Log.line("syncer: an event is for {reported.address}, which no recipient can match")
+    subjects.push(reported.address)
   }
 
-  Event { kind: reported.kind, address: address.normalize(mailbox), at: reported.at.moment() }
+  at = reported.at.moment()
+  subjects.map(subject => Event { kind: reported.kind, address: address.normalize(subject), at })
 }
