@@ -403,6 +403,27 @@ test "an event stops mail to every plain address in it" {
   })
 }
 
+test "an event that an earlier release saved under its whole text stops mail too" {
+  with_services(() => {
+    write_file(
+      "data/suppressions.json",
+      """
+        \{"list": \{"histories": \{
+          "rfc822; ann@example.com": \{"complained_at": "2027-01-04T00:00:00Z"\},
+          "bob@example.com, cat@example.com": \{"unsubscribed_at": "2027-01-04T00:00:00Z"\},
+          "cat@example.com": \{"resubscribed_at": "2027-01-05T00:00:00Z"\},
+          "dan at example.com": \{"hard_bounced_at": "2027-01-04T00:00:00Z"\}
+        \}\}\}
+        """,
+    )
+    expect is_suppressed("ann@example.com")
+
+    enqueue("1.json", ["ann@example.com", "bob@example.com", "cat@example.com", "dan@example.com"])
+    expect run_command("sync") == CommandResult { stdout: "1.json: 2 submitted, 2 suppressed\n" }
+    expect Peers.sent["1.json"] == ["cat@example.com", "dan@example.com"]
+  })
+}
+
 test "a complaint that an earlier run pulled is kept, whatever else is saved" {
   with_services(() => {
     report("provider", "complaint", "ann@example.com")
