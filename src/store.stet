@@ -2,7 +2,7 @@
 import io
 import json { Json }
 import ./services { Source }
-import ./suppressions { Suppressions }
+import ./suppressions { Event, Suppressions }
 
 // The cursors are saved with the list, so that a crash can't move one past an event that was lost.
 pub data State {
@@ -43,7 +43,15 @@ pub fn load(folder: Path) -> State? {
   claim before io.read(path, _) { path == list_file(folder) }
   claim if succeeds and result is none { io.read failed io.Error { reason: :missing, .. } }
   claim if succeeds and result is some(state) {
-    last io.read returned saved and json.means_as_saved(json.unmarked(saved), state)
+    last io.read returned saved
+      and last decode returned stored
+      and json.means_as_saved(json.unmarked(saved), stored)
+      and identical(state, State { ..stored, list: state.list })
+      and state.list.only_adds_to(stored.list)
+      and every event: Event {
+        state.list.includes(event)
+          == (stored.list.includes(event) or stored.list.includes_wrapped(event))
+      }
   }
 
   saved = io.read(list_file(folder)) catch io.Error { reason: :missing, .. } { return none }

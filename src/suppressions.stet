@@ -68,6 +68,17 @@ pub spec fn Event.stands_for(self, other: Event) -> Bool {
   @address == other.address and @kind == other.kind and history.stands_for(@kind, @at, other.at)
 }
 
+// Whether the list takes account of this event under a spelling that has its address in it.
+pub spec fn Suppressions.includes_wrapped(self, event: Event) -> Bool {
+  any spelling: Address {
+    @includes(Event { ..event, address: spelling })
+      and not address.is_plain(Str(spelling))
+      and any mailbox in address.mailboxes(Str(spelling)) {
+        Str(event.address) == address.normalized(mailbox)
+      }
+  }
+}
+
 pub fn Suppressions.merge(edit self, event: Event) {
   claim @includes(event)
   claim every known: Event {
