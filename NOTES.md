@@ -42,6 +42,8 @@
 - Soft bounces for one address at the same instant count as one.
 - A page with an unknown event type or a missing field stops the run, since it may hide a complaint.
   The pages before it are kept.
+- An event that an earlier release saved under its whole text, such as `rfc822; ann@example.com`,
+  counts for the plain addresses in it too.
 - A domain's Unicode and `xn--` spellings are different addresses.
 - A recipient has to be a plain address, with no name, spaces, quotes, brackets or invisible
   characters. A batch with any other, or with an unknown field, stays in the queue.

@@ -85,8 +85,9 @@ the queue.
   the time in `--at`, and never in the future.
 - If `sync` saves it without having read both feeds to their ends, it's marked as behind, and `lift`
   leaves that mark alone. Printing the warning is only tested.
-- Its JSON reads back as the same list and cursors. A run starts without one only if the file is
-  missing.
+- Its JSON reads back as the same list and cursors. Loading adds only the events that an earlier
+  release saved under a longer text, for the addresses found in it. A run starts without a list only
+  if the file is missing.
 
 **Proved of one address:**
 - Each reason applies exactly when its events are on record, which for soft bounces means three

@@ -134,6 +134,22 @@ pub spec fn stands_for(kind: EventKind, at: Moment, other_at: Moment) -> Bool {
   if kind is :soft_bounce { other_at == at } else { other_at <= at }
 }
 
+// Returns the events on record.
+pub fn History.events(self) -> List<(EventKind, Moment)> {
+  claim every kind: EventKind {
+    every at: Moment {
+      @includes(kind, at)
+        == any event in result { event.0 == kind and stands_for(kind, event.1, at) }
+    }
+  }
+
+  var events = @soft_bounces.map(at => (EventKind.soft_bounce, at))
+  if @complained_at is some(at) { events.push((:complaint, at)) }
+  if @hard_bounced_at is some(at) { events.push((:hard_bounce, at)) }
+  if @unsubscribed_at is some(at) { events.push((:unsubscribe, at)) }
+  events
+}
+
 // Adds an event. Soft bounces at the same instant count as one, since a feed may repeat an event.
 pub fn History.merge(edit self, kind: EventKind, at: Moment) {
   claim @includes(kind, at)

@@ -56,7 +56,9 @@ pub fn load(folder: Path) -> State? {
 
   saved = io.read(list_file(folder)) catch io.Error { reason: :missing, .. } { return none }
 
-  decode(saved) catch reason { fail DamagedList { reason } }
+  var state = decode(saved) catch reason { fail DamagedList { reason } }
+  state.list.unwrap_addresses()
+  state
 }
 
 // State's fields have defaults, so a file with cursors and no list would read as an empty list that

@@ -68,17 +68,6 @@ pub spec fn Event.stands_for(self, other: Event) -> Bool {
   @address == other.address and @kind == other.kind and history.stands_for(@kind, @at, other.at)
 }
 
-// Whether the list takes account of this event under a spelling that has its address in it.
-pub spec fn Suppressions.includes_wrapped(self, event: Event) -> Bool {
-  any spelling: Address {
-    @includes(Event { ..event, address: spelling })
-      and not address.is_plain(Str(spelling))
-      and any mailbox in address.mailboxes(Str(spelling)) {
-        Str(event.address) == address.normalized(mailbox)
-      }
-  }
-}
-
 pub fn Suppressions.merge(edit self, event: Event) {
   claim @includes(event)
   claim every known: Event {
@@ -135,4 +124,71 @@ pub fn Suppressions.resubscribe(edit self, person: Address, at: Moment) {
   }
 
   @histories.get_or_insert(person, History {}).resubscribe(at)
+}
+
+// ## Events that earlier releases saved
+//
+// They kept an event for "rfc822; ann@example.com" under that whole text, and its feed may have
+// expired it since.
+
+// Counts each such event for the addresses in its text.
+pub fn Suppressions.unwrap_addresses(edit self) {
+  claim @only_adds_to(old self)
+  claim every event: Event {
+    @includes(event) == ((old self).includes(event) or (old self).includes_wrapped(event))
+  }
+
+  var events = List<Event>()
+  for spelling, known in @histories {
+    invariant every event: Event {
+      is_covered(event, events)
+        == any done, kept in @histories { not _rest.has(done) and wraps(done, kept, event) }
+    }
+
+    if not address.is_plain(Str(spelling)) {
+      events.append(events_for(address.mailboxes(Str(spelling)), known))
+    }
+  }
+
+  @merge_all(events)
+}
+
+// Whether the list takes account of this event under a text that has its address in it.
+pub spec fn Suppressions.includes_wrapped(self, event: Event) -> Bool {
+  any spelling, known in @histories { wraps(spelling, known, event) }
+}
+
+spec fn wraps(spelling: Address, known: History, event: Event) -> Bool {
+  known.includes(event.kind, event.at)
+    and not address.is_plain(Str(spelling))
+    and is_among(event.address, address.mailboxes(Str(spelling)))
+}
+
+spec fn is_among(subject: Address, mailboxes: [Str]) -> Bool {
+  any mailbox in mailboxes { Str(subject) == address.normalized(mailbox) }
+}
+
+spec fn is_covered(event: Event, events: [Event]) -> Bool {
+  any listed in events { listed.stands_for(event) }
+}
+
+// Returns the events on record in a history, once for each of these mailboxes.
+fn events_for(mailboxes: [Str], known: History) -> List<Event> {
+  claim every event: Event {
+    is_covered(event, result)
+      == (known.includes(event.kind, event.at) and is_among(event.address, mailboxes))
+  }
+
+  var events = List<Event>()
+  for index, mailbox in mailboxes {
+    invariant every event: Event {
+      is_covered(event, events)
+        == (known.includes(event.kind, event.at) and is_among(event.address, mailboxes[..index]))
+    }
+
+    subject = address.normalize(mailbox)
+    events.append(known.events().map(((kind, at)) => Event { kind, address: subject, at }))
+  }
+
+  events
 }
