@@ -496,6 +496,30 @@ test "a file that has lost its list isn't taken for an empty list" {
   })
 }
 
+const list_is_lost =
+  "syncer: the list is missing though batches were sent, so restore it or use sync --rebuild\n"
+
+test "a list that goes missing after a batch was sent isn't started again unasked" {
+  with_services(() => {
+    report("provider", "complaint", "ann@example.com")
+    enqueue("1.json", ["cat@example.com"])
+    expect run_command("sync").exit_code == 0
+
+    Peers.feeds["provider"] = [event_json("complaint", "bob@example.com", 2)]  // Ann's has expired.
+    remove_file("data/suppressions.json")
+    enqueue("2.json", ["ann@example.com", "bob@example.com"])
+    since = checkpoint()
+    for _ in 0..2 {
+      expect run_command("sync") == CommandResult { exit_code: 2, stderr: list_is_lost }
+    }
+
+    expect since.outgoing_calls("").is_empty()
+
+    expect run_command("sync --rebuild").exit_code == 0
+    expect Peers.sent["2.json"] == ["ann@example.com"]
+  })
+}
+
 test "a batch that's malformed or refused stays queued, and the others go out" {
   with_services(() => {
     enqueue("1.json", ["cat@example.com", "Ann <ann@example.com>"])
