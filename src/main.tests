@@ -520,6 +520,19 @@ test "a list that goes missing after a batch was sent isn't started again unaske
   })
 }
 
+test "whatever the folder holds, a list is started only if no batch was sent" {
+  with_services(() => {
+    (in_sent, is_batch) = each(("0.json", true), ("notes.txt", false), (".0.json", false))
+    write_file("data/sent/{in_sent}", "")
+    if each(true, false) { enqueue("1.json", ["cat@example.com"]) }
+
+    since = checkpoint()
+    expect run_command("sync").exit_code == if is_batch { 2 } else { 0 }
+    expect since.outgoing_calls("").is_empty() == is_batch
+    expect (read_file("data/suppressions.json") is none) == is_batch
+  })
+}
+
 test "a batch that's malformed or refused stays queued, and the others go out" {
   with_services(() => {
     enqueue("1.json", ["cat@example.com", "Ann <ann@example.com>"])
@@ -773,6 +786,7 @@ type Action =
   | send
   | sync_while_down(Feed)
   | lose_power
+  | mislay_list
 
 type Actions = List<Action> where it.size <= 12
 
@@ -824,6 +838,14 @@ fn perform(action: Action, past: [Action]) {
       set_peer(down.name, :ok)
     }
     :lose_power => power_loss()
+    :mislay_list => if past.has(:send) {
+      list = read_file("data/suppressions.json") else panic("a sync has saved it")
+      remove_file("data/suppressions.json")
+      since = checkpoint()
+      expect run_command("sync").exit_code == 2 and since.outgoing_calls("").is_empty()
+      expect read_file("data/suppressions.json") is none
+      write_file("data/suppressions.json", list)
+    }
   }
 }
 
