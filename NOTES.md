@@ -17,9 +17,9 @@
   If the provider did take the first version, it drops the new one, which `sync` reports as
   submitted. The same goes for a name that's used again after sent/ was cleared, or in another data
   folder. Holding an edited batch would take a saved mark for each try, and a way to clear it.
-- **Should `sync` refuse a missing list when sent/ has batches, or a feed at a new URL?** It rebuilds
-  the first from the feeds, and goes on from the old cursor in the second, both without a warning. So
-  it mails a complainer whose event the feed has expired, or has before that cursor.
+- **Should `sync` refuse a missing list once sent/ has been cleared too?** The ticket names only
+  sent/, so it then starts a new list without a word, which lacks the events that the feeds have
+  expired.
 
 ## Rules that must always hold
 1. A submitted batch never contains an address whose normalized form is suppressed.
@@ -58,5 +58,5 @@
 - A queued batch with the name of one in sent/ is removed if they're identical, and otherwise held.
 - A call is tried up to four times, within three minutes.
 - `sync` and `lift` wait for each other. `why` and `lift` use the saved list without pulling, and
-  refuse a folder that has none. `sync` starts a missing list from the beginning of the feeds, and
-  refuses a damaged one. A file that's valid JSON but has no list in it counts as damaged.
+  refuse a folder that has none. `sync` refuses a damaged list, even with `--rebuild`. A file that's
+  valid JSON but has no list in it counts as damaged.

@@ -27,6 +27,9 @@ Build it with `stet release -o out/syncer`, and ship the whole of out/. Then:
 - `sync` pulls both feeds before each batch, and moves each finished batch to data/sent/. It's safe
   to run again after any failure. Give every batch a name that has never been used. `--rate N` is
   the provider's limit in calls a minute, and is 600 by default.
+- If the list is missing though data/sent/ has a batch, `sync` calls nobody and exits with 2. Restore
+  the list if you can. `sync --rebuild` starts a new one, which lacks the sign-ups and any events
+  that the feeds have expired. That option makes no difference where there's a list.
 - `lift` records that the person signed up again, and prints what still applies. `--at` is when they
   did so, and is required, so that an unsubscribe made since then still stands.
 - After a `sync` fails to read a feed, `why` and `lift` warn on standard error that the list may be
@@ -86,8 +89,9 @@ the queue.
 - If `sync` saves it without having read both feeds to their ends, it's marked as behind, and `lift`
   leaves that mark alone. Printing the warning is only tested.
 - Its JSON reads back as the same list and cursors. Loading adds only the events that an earlier
-  release saved under a longer text, for the addresses found in it. A run starts without a list only
-  if the file is missing.
+  release saved under a longer text, for the addresses found in it.
+- A new list is started only if the file is missing, and then only with `--rebuild` or if no batch
+  was found in sent/.
 
 **Proved of one address:**
 - Each reason applies exactly when its events are on record, which for soft bounces means three

@@ -1,4 +1,4 @@
-// syncer [--data DIR] sync [--rate N]
+// syncer [--data DIR] sync [--rate N] [--rebuild]
 // syncer [--data DIR] why ADDRESS
 // syncer [--data DIR] lift ADDRESS --at TIME
 //
@@ -28,6 +28,7 @@ type Command =
 
 data Sync {
   rate: services.Rate = 600,  // make at most N calls a minute to the provider
+  rebuild: Bool,  // start a missing list again from the feeds, even if batches have been sent
 }
 
 data Lift {
@@ -41,11 +42,11 @@ Lift is cli.Cli { at as "--at TIME" }
 type Refusal = no_list | future_sign_up | bad_setting(LogLine)
 
 // Exits with 1 if a batch stays in the queue.
-fn run_sync(folder: Path, rate: services.Rate) -> u8 {
+fn run_sync(folder: Path, given: Sync) -> u8 {
   claim if succeeds and result == 0 { last sync.sync returned 0 }
 
-  servers = services.from_env(rate) catch e { fail Refusal.bad_setting("{e}") }
-  held = sync.sync(folder, servers)
+  servers = services.from_env(given.rate) catch e { fail Refusal.bad_setting("{e}") }
+  held = sync.sync(folder, servers, may_rebuild: given.rebuild)
   if held > 0 { 1 } else { 0 }
 }
 
@@ -90,7 +91,7 @@ fn lift(folder: Path, person: Address, signed_up_at: Moment) -> u8 {
 fn run(options: Options) -> u8 {
   folder: Path = if options.folder is some(named) { named.path() } else { "data" }
   match options.command {
-    :sync(given) => run_sync(folder, given.rate)
+    :sync(given) => run_sync(folder, given)
     :why(text) => why(folder, address.normalize(text))
     :lift(text, given) => lift(folder, address.normalize(text), given.at.moment())
   }
@@ -108,6 +109,10 @@ fn main() -> u8 {
       Refusal(:bad_setting(line)) => io.report(2, "syncer: {line}")
       store.DamagedList(e) => io.report(2, "syncer: suppressions.json is damaged: {e.reason}")
       io.Error(e) => io.report(2, "syncer: {e}")
+      sync.LostList(_) => io.report(
+        2,
+        "syncer: the list is missing though batches were sent, so restore it or use sync --rebuild",
+      )
       sync.FeedFailure(e) => io.report(3, "syncer: {e}")
     }
   }
@@ -209,6 +214,19 @@ spec fn was_asked_to_lift(person: Address, at: Moment) -> Bool {
       options.command is :lift(text, given)
         and Str(person) == address.normalized(text)
         and at == given.at.moment()
+    }
+}
+
+// Once a batch has been sent, a missing list stops every call and every save, until the operator
+// asks for a new one.
+claim before feed.fetch_page(_, _, _) { has_list_or_may_start_one() }
+claim before store.save(_, _) { has_list_or_may_start_one() }
+
+spec fn has_list_or_may_start_one() -> Bool {
+  (last store.load returned loaded and loaded is not none)
+    or last queue.has_sent_any returned false
+    or any cli.read<Options>(_, _, _, _, _) returned options {
+      options.command is :sync(given) and given.rebuild
     }
 }
 

@@ -520,6 +520,24 @@ test "a list that goes missing after a batch was sent isn't started again unaske
   })
 }
 
+test "--rebuild makes no difference to a list that's there, even a damaged one" {
+  with_services(() => {
+    report("provider", "complaint", "ann@example.com")
+    enqueue("1.json", ["cat@example.com"])
+    expect run_command("sync").exit_code == 0
+
+    list = read_file("data/suppressions.json")
+    since = checkpoint()
+    expect run_command("sync --rebuild") == CommandResult {}
+    expect since.outgoing_calls("GET /events?after=").size == 2
+    expect read_file("data/suppressions.json") == list
+
+    write_file("data/suppressions.json", "")
+    expect run_command("sync --rebuild").exit_code == 2
+      and read_file("data/suppressions.json") == ""
+  })
+}
+
 test "whatever the folder holds, a list is started only if no batch was sent" {
   with_services(() => {
     (in_sent, is_batch) = each(("0.json", true), ("notes.txt", false), (".0.json", false))
@@ -603,6 +621,7 @@ test "a batch isn't tried again more than three minutes after it was filtered" {
 
 test "a batch that's in both folders isn't submitted again" {
   with_services(() => {
+    expect run_command("sync").exit_code == 0
     enqueue("1.json", ["cat@example.com"])
     write_file("data/sent/1.json", batch_json(["cat@example.com"]))
     expect run_command("sync") == CommandResult { stdout: "1.json: already sent\n" }
@@ -661,7 +680,7 @@ test "whatever fails, nothing goes out before the list is saved, and the next ru
 
 test "nothing is submitted if the list can't be saved" {
   with_two_batches(() => {
-    write_file("data/sent/0.json", "")  // The folders exist, so the save is the first write.
+    write_file("data/sent/notes", "")  // The folders exist, so the save is the first write.
     set_disk_fault(:full)
     run = run_command("sync")
     expect run.exit_code == 2 and run.stderr.contains("suppressions.json")

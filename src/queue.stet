@@ -8,11 +8,13 @@ pub fn create(folder: Path) {
   io.make_folders("{folder}/sent")
 }
 
-// Returns the batches' file names, in order. Other files may be batches that are being written.
-pub fn names(folder: Path) -> List<Text> {
-  io.list_names("{folder}/queue")
-    .filter(name => name.ends_with(".json") and not name.starts_with("."))
-}
+// Returns the queued batches' file names, in order.
+pub fn names(folder: Path) -> List<Text> { io.list_names("{folder}/queue").filter(is_batch) }
+
+pub fn has_sent_any(folder: Path) -> Bool { io.list_names("{folder}/sent").any(is_batch) }
+
+// Other files may be batches that are being written.
+fn is_batch(name: Str) -> Bool { name.ends_with(".json") and not name.starts_with(".") }
 
 fn queued_file(folder: Path, name: Str) -> Path { "{folder}/queue/{name}" }
 fn sent_file(folder: Path, name: Str) -> Path { "{folder}/sent/{name}" }

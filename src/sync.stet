@@ -20,6 +20,9 @@ pub FeedFailure is Shown {
   }
 }
 
+// The list is missing from a folder that has sent batches.
+pub data LostList {}
+
 // `is_saved` is true if this run has saved `state` and hasn't changed it since.
 type Run { folder: Path, services: Services, state: State, is_saved: Bool = false }
 
@@ -27,7 +30,7 @@ type Run { folder: Path, services: Services, state: State, is_saved: Bool = fals
 type Outcome = done | held(why: LogLine)
 
 // Returns the number of batches that were held.
-pub fn sync(folder: Path, services: Services) -> Int {
+pub fn sync(folder: Path, services: Services, may_rebuild: Bool = false) -> Int {
   // If none was held, every batch that was in the queue has left it.
   claim if succeeds and result == 0 {
     last queue.names returned names and every name in names { has_left_queue(name) }
@@ -39,7 +42,11 @@ pub fn sync(folder: Path, services: Services) -> Int {
   // Each process counts its own calls, and the run before this one may have just made its last.
   _ = tasks.sleep(services.spacing)
 
-  var run = Run { folder, services, state: store.load(folder) else State {} }
+  // A new list would lack the events that the feeds have expired, and the sign-ups.
+  saved = store.load(folder)
+  if saved is none and not may_rebuild and queue.has_sent_any(folder) { fail LostList {} }
+
+  var run = Run { folder, services, state: saved else State {} }
   names = queue.names(folder)
   run.catch_up()
 
