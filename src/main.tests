@@ -231,6 +231,13 @@ fn is_suppressed(recipient: Str) -> Bool {
   run.stdout.contains("is suppressed")
 }
 
+// Runs a command that has to succeed, and returns the server and the path of each page it asks for.
+fn feed_requests(command: Str) -> List<Text> {
+  since = checkpoint()
+  expect run_command(command).exit_code == 0
+  since.outgoing_calls("GET").map(call => "{call.peer} {call.text.words().list()[1]}")
+}
+
 // ## Pulling
 
 test "sync merges every page of both feeds" {
@@ -262,6 +269,41 @@ test "the next run goes on from where each feed ended" {
     expect since.outgoing_calls("GET /events?after=5").size == 1
     expect since.outgoing_calls("GET").size == 2
     expect is_suppressed("ann@example.com") and is_suppressed("bob@example.com")
+  })
+}
+
+test "a feed at a new URL is read from its beginning, and the list keeps what it had" {
+  with_services(() => {
+    report("preferences", "unsubscribe", "ann@example.com")
+    expect run_command("sync").exit_code == 0
+
+    report("moved", "unsubscribe", "bob@example.com")
+    sync_moved = "PREFERENCES_URL={peer_address("moved")} PREFERENCES_TOKEN=moved-token sync"
+    enqueue("1.json", ["ann@example.com", "bob@example.com", "cat@example.com"])
+    expect feed_requests(sync_moved) == ["provider /events?after=0", "moved /events"]
+    expect Peers.sent["1.json"] == ["cat@example.com"]
+    expect feed_requests(sync_moved) == ["provider /events?after=0", "moved /events?after=1"]
+
+    remove_file("data/suppressions.json")
+    since = checkpoint()
+    for _ in 0..2 { expect run_command(sync_moved).exit_code == 2 }
+    expect since.outgoing_calls("").is_empty()
+    expect run_command("{sync_moved} --rebuild").exit_code == 0
+    expect is_suppressed("bob@example.com") and not is_suppressed("ann@example.com")
+  })
+}
+
+test "a list that doesn't say where its cursors came from has both feeds read again, once" {
+  with_services(() => {
+    cursors = `{"provider_cursor":"1","preferences_cursor":"1",`
+    write_file("data/suppressions.json", saved_list.replace_first("\{", cursors))
+    report("provider", "complaint", "cat@example.com")
+    report("preferences", "unsubscribe", "dan@example.com")
+    expect run_command(lift_command("eve@example.com")).exit_code == 0
+
+    expect feed_requests("sync") == ["provider /events", "preferences /events"]
+    expect feed_requests("sync") == ["provider /events?after=1", "preferences /events?after=1"]
+    for name in ["ann", "bob", "cat", "dan"] { expect is_suppressed("{name}@example.com") }
   })
 }
 
