@@ -167,6 +167,7 @@ with Peers = World {}
 fn World.feed_page(self, request: PeerRequest) -> FakeResponse {
   events = @feeds.get(request.peer) else []
   start = (request.query.get("after") else "0").to_int() else return FakeResponse { status: 400 }
+  if start > events.size { return FakeResponse { status: 400 } }
   end = min(start + 2, events.size)
   page = json.object().raw_list("events", events[start..end])
   FakeResponse { body: page.put("cursor", "{end}").put("has_more", end < events.size).finish() }
@@ -848,6 +849,7 @@ type Action =
   | sync_while_down(Feed)
   | lose_power
   | mislay_list
+  | move(Feed)
 
 type Actions = List<Action> where it.size <= 12
 
@@ -871,8 +873,16 @@ fn may_get_mail(person: Person, past: [Action]) -> Bool {
 
 // What `why` and `lift` should print on standard error.
 fn warning_after(past: [Action]) -> Text {
-  last_sync = past.last_where(action => action is :send | :sync_while_down(_))
+  last_sync = past.last_where(action => action is :send | :move(_) | :sync_while_down(_))
   if last_sync is some(:sync_while_down(_)) { may_be_behind } else { "" }
+}
+
+// A feed that has moved differs only in its URL's query, which is the easiest change to miss.
+fn sync_after(past: [Action]) -> CommandResult {
+  provider = "{peer_address("provider")}?site={past.count(action => action is :move(:provider))}"
+  preferences =
+    "{peer_address("preferences")}?site={past.count(action => action is :move(:preferences))}"
+  run_command("PROVIDER_URL={provider} PREFERENCES_URL={preferences} sync")
 }
 
 fn perform(action: Action, past: [Action]) {
@@ -889,21 +899,26 @@ fn perform(action: Action, past: [Action]) {
     :send => {
       name = "{past.size}.json"
       enqueue(name, Person.all.map(person => "{person.name}@EXAMPLE.com"))
-      expect run_command("sync").exit_code == 0
+      expect sync_after(past).exit_code == 0
       allowed = Person.all.filter(person => may_get_mail(person, past))
       expect (Peers.sent.get(name) else []) == allowed.map(person => "{person.name}@example.com")
     }
     :sync_while_down(down) => {
       set_peer(down.name, :status(401))
-      expect run_command("sync").exit_code == 3
+      expect sync_after(past).exit_code == 3
       set_peer(down.name, :ok)
+    }
+    :move(feed) => {
+      // The old server is read for the last time, and the new one has none of its events.
+      expect sync_after(past).exit_code == 0
+      Peers.feeds[feed.name] = []
     }
     :lose_power => power_loss()
     :mislay_list => if past.has(:send) {
       list = read_file("data/suppressions.json") else panic("a sync has saved it")
       remove_file("data/suppressions.json")
       since = checkpoint()
-      expect run_command("sync").exit_code == 2 and since.outgoing_calls("").is_empty()
+      expect sync_after(past).exit_code == 2 and since.outgoing_calls("").is_empty()
       expect read_file("data/suppressions.json") is none
       write_file("data/suppressions.json", list)
     }
@@ -916,7 +931,7 @@ test "each batch goes to just those whom a model allows" (drawn: Actions, is_mil
     drawn.filter(action => not (is_mild and action is :complain(_, _) | :bounce_hard(_, _)))
   actions.push(:send)
   with_services(() => {
-    expect run_command("sync").exit_code == 0
+    expect sync_after([]).exit_code == 0
     for index, action in actions {
       perform(action, actions[..index])
       expect run_command("why ann@example.com").stderr == warning_after(actions[..index + 1])
