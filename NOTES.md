@@ -33,6 +33,7 @@
 7. Both feeds are read to their ends before each batch, and no page is skipped.
 8. A save never loses an event or a sign-up that an earlier run saved.
 9. An event counts for every plain address in it, and for no other.
+10. After a feed's URL changes, none of its events is skipped, and no saved one is lost.
 
 ## Other rules
 - Events and sign-ups are ordered by when they happened, not by when they arrived, and an unsubscribe
@@ -42,6 +43,8 @@
 - Soft bounces for one address at the same instant count as one.
 - A page with an unknown event type or a missing field stops the run, since it may hide a complaint.
   The pages before it are kept.
+- Any change to a URL's text, even its query or a final slash, makes it another URL. A new token
+  doesn't. A feed's old position is kept until the new URL has given one.
 - An event that an earlier release saved under its whole text, such as `rfc822; ann@example.com`,
   counts for the plain addresses in it too.
 - A domain's Unicode and `xn--` spellings are different addresses.

@@ -32,6 +32,8 @@ Build it with `stet release -o out/syncer`, and ship the whole of out/. Then:
   that the feeds have expired. That option makes no difference where there's a list.
 - `lift` records that the person signed up again, and prints what still applies. `--at` is when they
   did so, and is required, so that an unsubscribe made since then still stands.
+- A feed whose URL has changed is read from its beginning, and the list keeps all that it had. A
+  list from a release that didn't record the URLs has both feeds read from their beginnings once.
 - After a `sync` fails to read a feed, `why` and `lift` warn on standard error that the list may be
   behind, until a `sync` has read both feeds to their ends.
 - `--data DIR` uses another folder in place of data/. The list is its suppressions.json.
@@ -69,7 +71,8 @@ The rules about a whole run are at the end of src/main.stet, and hold for every 
 
 **Proved of each batch that's submitted:**
 - Both feeds have been read to their ends first, and again since the run's previous batch. No page
-  is skipped: each request uses the cursor of that feed's previous page, or else the saved one.
+  is skipped: each request uses the cursor of that feed's previous page, or else the saved one. If
+  that one came from another URL, the feed is read from its beginning.
 - The list has been saved, with every event of those pages, and suppresses none of the recipients.
 - No recipient was suppressed when the run began. None has a complaint or a hard bounce in those
   pages, or an unsubscribe that no later sign-up cancels.
@@ -116,7 +119,8 @@ recipient is a plain address.
 **Only tested:**
 - the names of the JSON fields, and refusing a malformed page or batch or a damaged list
 - which addresses count as plain, and finding them in an event's address
-- which URL and token each server gets, how a cursor goes into a URL, and the files' paths
+- which URL and token each server gets, telling URLs apart by their SHA-256 hashes, how a cursor
+  goes into a URL, and the files' paths
 - which files count as batches, their order, recognizing one in sent/, and that each gets there
 - that the list survives kills, power cuts and runs at the same time
 - that every good batch goes out, and only once, which also depends on the provider's keys

@@ -31,13 +31,13 @@ pub fn fetch_page(servers: Services, source: Source, cursor: Str) -> Page {
   }
 
   claim before web.Client.get_json<ReportedPage>(api, _) {
-    identical(api, if source is :provider { servers.provider } else { servers.preferences })
+    identical(api, if source is :provider { servers.provider.api } else { servers.preferences.api })
   }
 
   claim web.Client.get_json.calls.size <= 1
   claim never uses network except [web.Client.get_json]
 
-  api = servers.client(source)
+  api = servers.server(source).api
   reported = if cursor.is_empty() {
     api.get_json<ReportedPage>("/events")
   } else {

@@ -1,12 +1,16 @@
 import error
 import web
 
+fn server(site: web.Site) -> services.Server {
+  services.Server { api: web.Client { site }, url_hash: "unused" }
+}
+
 // Returns the page that's read from this reply, and the address that was asked for.
 fn fetch(cursor: Str, reply: Str, source: Source = :provider) -> (Page, Text) {
   var http = web.FakeHttp { replies: [web.reply(200, reply)] }
   servers = Services {
-    provider: web.Client { site: web.site("https://mail.example/v1") },
-    preferences: web.Client { site: web.site("https://team.example") },
+    provider: server(web.site("https://mail.example/v1")),
+    preferences: server(web.site("https://team.example")),
     spacing: 0s,
   }
 

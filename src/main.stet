@@ -159,19 +159,23 @@ claim before services.Services.submit(_, _, _) {
     and after services.Services.submit(_, _, _) failed _ { sync.has_read_both_feeds() }
 }
 
-// A feed is always asked for the page after its latest one, in this run or the one that saved.
-claim before feed.fetch_page(_, source, cursor) {
-  last store.load returned loaded
-    and sync.is_position(source, cursor, store.or_empty(loaded).cursor(source))
+// A feed is always asked for the page after its latest one, in this run or the one that saved. If
+// what's saved came from another URL, it's asked for its first.
+claim before feed.fetch_page(servers, source, cursor) {
+  last store.load returned loaded and {
+    saved = store.or_empty(loaded).position(source)
+    has_moved = saved.url_hash != servers.server(source).url_hash
+    sync.is_position(source, cursor, if has_moved { "" } else { saved.cursor })
+  }
 }
 
-// No cursor is saved without the events before it, even when a feed has failed.
+// No cursor is saved without the events before it and the URL that it came from, even when a feed
+// has failed.
 claim before store.save(_, saved) {
   sync.includes_all_pulled(saved.list)
     and last store.load returned loaded
     and every source: services.Source {
-      saved.cursor(source) == store.or_empty(loaded).cursor(source)
-        or sync.was_given(source, saved.cursor(source))
+      sync.is_kept_or_given(source, saved, store.or_empty(loaded))
     }
 }
 

@@ -1,6 +1,8 @@
 // The two servers that the syncer calls, and how hard it tries them.
+import codec
 import json
 import rate_limit
+import sha256
 import web
 import ./batch { Batch }
 
@@ -12,25 +14,36 @@ pub table Source | feed_name: LogLine {
 // The most calls that the provider takes in a minute.
 pub type Rate = Int where it >= 1
 
+// Tells one URL from another without giving away a key that may be in its query.
+pub type UrlHash = Text
+
 // `spacing` is the least time between two calls to the provider.
-pub data Services { provider: web.Client, preferences: web.Client, spacing: Duration }
+pub data Services { provider: Server, preferences: Server, spacing: Duration }
+pub data Server { api: web.Client, url_hash: UrlHash }
 
 pub fn from_env(rate: Rate) -> Services {
+  provider = web.from_env(url: "PROVIDER_URL", bearer: "PROVIDER_TOKEN")
+  preferences = web.from_env(url: "PREFERENCES_URL", bearer: "PREFERENCES_TOKEN")
   Services.new(
-    web.from_env(url: "PROVIDER_URL", bearer: "PROVIDER_TOKEN"),
-    web.from_env(url: "PREFERENCES_URL", bearer: "PREFERENCES_TOKEN"),
+    Server { api: provider, url_hash: hash_setting(Env.get("PROVIDER_URL")) },
+    Server { api: preferences, url_hash: hash_setting(Env.get("PREFERENCES_URL")) },
     rate,
   )
 }
 
-pub fn Services.new(provider: web.Client, preferences: web.Client, rate: Rate) -> Services {
+// A client can't be asked for its URL, since it leaves out the query.
+fn hash_setting(url: Str?) -> UrlHash {
+  codec.hex(sha256.sha256(url else panic("a client was made from this setting")))
+}
+
+pub fn Services.new(provider: Server, preferences: Server, rate: Rate) -> Services {
   // Evenly spaced calls stay within the limit however the provider measures it. Pulls, sends and
   // retries all count, since they go through one client.
   spacing = 1m / rate + 1us  // Division rounds down.
   max_rate = rate_limit.WindowLimit { n: 1, per: spacing }
   Services {
-    provider: web.Client { ..with_retries(provider), max_rate },
-    preferences: with_retries(preferences),
+    provider: Server { ..provider, api: web.Client { ..with_retries(provider.api), max_rate } },
+    preferences: Server { ..preferences, api: with_retries(preferences.api) },
     spacing,
   }
 }
@@ -41,7 +54,7 @@ fn with_retries(api: web.Client) -> web.Client {
   web.Client { ..api, timeout: 30s, retry }
 }
 
-pub fn Services.client(self, source: Source) -> read web.Client {
+pub fn Services.server(self, source: Source) -> read Server {
   match source {
     :provider => @provider
     :preferences => @preferences
@@ -53,7 +66,7 @@ pub fn Services.client(self, source: Source) -> read web.Client {
 pub fn Services.submit(self, name: Str, outgoing: Batch) {
   // It posts just this batch to the provider, under its name, and succeeds only if that does.
   claim before web.Client.request(api, path, call) {
-    identical(api, @provider)
+    identical(api, @provider.api)
       and path == "/batches"
       and call.method == "POST"
       and call.headers == [("idempotency-key", name.percent_encode())]
@@ -67,5 +80,5 @@ pub fn Services.submit(self, name: Str, outgoing: Batch) {
   key = name.percent_encode()
   body = json.encode(outgoing)
   call = web.Request { method: "POST", headers: [("idempotency-key", key)], body: :json(body) }
-  _ = @provider.request("/batches", call)
+  _ = @provider.api.request("/batches", call)
 }

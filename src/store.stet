@@ -1,30 +1,36 @@
 // The data folder, and the file in it that holds the suppression list.
 import io
 import json { Json }
-import ./services { Source }
+import ./services { Source, UrlHash }
 import ./suppressions { Event, Suppressions }
 
 // The cursors are saved with the list, so that a crash can't move one past an event that was lost.
 pub data State {
   provider_cursor: Text = "",
   preferences_cursor: Text = "",
+  provider_url_hash: UrlHash = "",
+  preferences_url_hash: UrlHash = "",
   list: Suppressions = Suppressions.new(),
   is_behind: Bool = false,  // a sync failed to read a feed, and none has read both since
 }
 
 pub State is Json { is_saved = true }
 
-pub fn State.cursor(self, source: Source) -> Str {
+// How far a feed has been read, and at which URL. Earlier releases left the URL empty.
+pub data Position { cursor: Text, url_hash: UrlHash }
+
+pub fn State.position(self, source: Source) -> Position {
   match source {
-    :provider => @provider_cursor
-    :preferences => @preferences_cursor
+    :provider => Position { cursor: @provider_cursor, url_hash: @provider_url_hash }
+    :preferences => Position { cursor: @preferences_cursor, url_hash: @preferences_url_hash }
   }
 }
 
-pub fn State.set_cursor(edit self, source: Source, cursor: Str) {
+pub fn State.set_position(edit self, source: Source, take position: Position) {
+  Position { cursor, url_hash } = take position
   match source {
-    :provider => @provider_cursor = cursor
-    :preferences => @preferences_cursor = cursor
+    :provider => (@provider_cursor, @provider_url_hash) = (cursor, url_hash)
+    :preferences => (@preferences_cursor, @preferences_url_hash) = (cursor, url_hash)
   }
 }
 

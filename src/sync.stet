@@ -6,7 +6,7 @@ import ./address { Address }
 import ./feed
 import ./queue
 import ./services { Services, Source }
-import ./store { State }
+import ./store { Position, State }
 import ./suppressions { Event, Suppressions }
 
 pub type FeedFailure = unreadable(Source, error.Error) | stuck(Source)
@@ -55,12 +55,13 @@ pub fn sync(folder: Path, services: Services, may_rebuild: Bool = false) -> Int 
     invariant was_last_saved(run.state) and includes_all_pulled(run.state.list)
     invariant has_read_both_feeds()
     invariant every source: Source {
-      last feed.fetch_page(source: source) returned page and page.cursor == run.state.cursor(source)
+      last feed.fetch_page(source: source) returned page and page.cursor == run.cursor(source)
     }
 
     invariant last store.load returned loaded
       and run.state.list.only_adds_to(store.or_empty(loaded).list)
       and adds_only_pulled(run.state.list, store.or_empty(loaded).list)
+      and every source: Source { is_kept_or_given(source, run.state, store.or_empty(loaded)) }
     invariant held >= 0 and (held > 0 or every done in names[..index] { has_left_queue(done) })
     invariant index > 0 or services.Services.submit never called
 
@@ -115,24 +116,39 @@ pub spec fn is_position(feed_source: Source, cursor: Str, start: Str) -> Bool {
     or (last feed.fetch_page(source: feed_source) returned page and cursor == page.cursor)
 }
 
-pub spec fn was_given(feed_source: Source, cursor: Str) -> Bool {
-  any feed.fetch_page(_, asked, _) returned page { asked == feed_source and page.cursor == cursor }
+// Whether the feed's position is the earlier one, or else has the cursor and the URL of a page.
+pub spec fn is_kept_or_given(feed_source: Source, state: State, earlier: State) -> Bool {
+  position = state.position(feed_source)
+  position == earlier.position(feed_source)
+    or any feed.fetch_page(servers, asked, _) returned page {
+      asked == feed_source
+        and page.cursor == position.cursor
+        and servers.server(asked).url_hash == position.url_hash
+    }
 }
 
 spec fn was_last_saved(state: State) -> Bool {
   last store.save(_, saved) returned _ and identical(saved, state)
 }
 
+// Where a feed goes on from. A cursor means nothing at another URL, so that's read from its start.
+fn Run.cursor(self, source: Source) -> Text {
+  Position { cursor, url_hash } = @state.position(source)
+  if url_hash == @services.server(source).url_hash { cursor } else { "" }
+}
+
 // Pulls both feeds to their ends, and saves what they said.
 fn Run.catch_up(edit self) {
   claim if succeeds { has_read_both_feeds() }
-  claim before feed.fetch_page(_, source, from) {
-    is_position(source, from, old @state.cursor(source))
+  claim before feed.fetch_page(servers, source, from) {
+    identical(servers, old @services) and is_position(source, from, (old self).cursor(source))
   }
+
+  claim every source: Source { is_kept_or_given(source, @state, old @state) }
 
   claim if succeeds {
     every source: Source {
-      is_position(source, @state.cursor(source), old @state.cursor(source))
+      is_position(source, @cursor(source), (old self).cursor(source))
     }
   }
 
@@ -159,20 +175,22 @@ fn Run.catch_up(edit self) {
 
 fn Run.pull(edit self, source: Source) {
   claim if succeeds { has_read_to_end(source) }
-  claim before feed.fetch_page(_, asked, from) {
-    asked == source and is_position(source, from, old @state.cursor(source))
+  claim feed.fetch_page called
+  claim before feed.fetch_page(servers, asked, from) {
+    identical(servers, old @services)
+      and asked == source
+      and is_position(source, from, (old self).cursor(source))
   }
 
   claim if succeeds {
-    is_position(source, @state.cursor(source), old @state.cursor(source))
+    is_position(source, @cursor(source), (old self).cursor(source))
   }
 
-  claim @state.cursor(source) == old @state.cursor(source)
-    or was_given(source, @state.cursor(source))
+  claim is_kept_or_given(source, @state, old @state)
   claim every other: Source {
     other == source
       or (feed.fetch_page(source: other) never called
-        and @state.cursor(other) == old @state.cursor(other))
+        and @state.position(other) == old @state.position(other))
   }
 
   claim includes_all_pulled(@state.list) and @state.list.only_adds_to(old @state.list)
@@ -181,7 +199,7 @@ fn Run.pull(edit self, source: Source) {
 
   var visited = Set<Text>()
   loop {
-    cursor = copy @state.cursor(source)
+    cursor = @cursor(source)
     if visited.has(cursor) { fail FeedFailure.stuck(source) }
     visited.add(cursor)
 
@@ -192,7 +210,8 @@ fn Run.pull(edit self, source: Source) {
     if not page.events.is_empty() or page.cursor != cursor {
       @is_saved = false
       @state.list.merge_all(page.events)
-      @state.set_cursor(source, page.cursor)
+      url_hash = @services.server(source).url_hash
+      @state.set_position(source, Position { cursor: page.cursor, url_hash })
     }
 
     if not page.has_more { return }

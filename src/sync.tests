@@ -69,8 +69,8 @@ data Heard { at_ms: Int, text: Text }
 // Runs a sync that has to follow the script, and returns the requests that the provider got.
 fn play(exchanges: [Exchange], rate: services.Rate) -> List<Heard> {
   servers = Services.new(
-    web.Client { site: web.site("http://provider:80") },
-    web.Client { site: web.site("http://preferences:81") },
+    services.Server { api: web.Client { site: web.site("http://provider:80") }, url_hash: "a" },
+    services.Server { api: web.Client { site: web.site("http://preferences:81") }, url_hash: "b" },
     rate,
   )
   var heard = List<Heard>(), next = 0
