@@ -146,9 +146,23 @@ test "two commands at once act as if one ran after the other" {
 
 // ## The fake services
 
+// How the provider may take one post of a batch. A status of 0 breaks the connection.
+table Answer   | status: Int | does_send: Bool | asks_to_wait: Bool {
+  accepted     | 202         | true            | false
+  invalid      | 400         | false           | false
+  too_slow     | 408         | false           | false
+  too_many     | 429         | false           | true
+  failed_early | 500         | false           | false
+  failed_late  | 500         | true            | false
+  busy_late    | 503         | true            | true
+  redirected   | 303         | true            | false
+  cut_off      | 0           | true            | false
+}
+
 shared type World {
   feeds: Map<Text, List<Text>> = Map(),  // each service's events as JSON, served two to a page
-  sent: Map<Text, List<Text>> = Map(),   // the recipients of each batch, by its idempotency key
+  sent: Map<Text, List<Text>> = Map(),  // the recipients of each batch, by its idempotency key
+  answers: List<Answer> = [],  // how the provider takes the next posts, before it recovers
 }
 
 World is Peers {
@@ -185,14 +199,18 @@ fn World.send_batch(edit self, request: PeerRequest) -> FakeResponse {
     return FakeResponse { status: 422 }
   }
 
-  if not @sent.has(key) {
+  answer = if @answers.is_empty() { Answer.accepted } else { @answers.remove(0) }
+  if answer.does_send and not @sent.has(key) {
     @sent[key] = recipients
     if recipients.has("gone@example.com") {
       @feeds.get_or_insert("provider", []).push(event_json("hard_bounce", "gone@example.com", 1))
     }
   }
 
-  FakeResponse { status: 202 }
+  FakeResponse {
+    status: answer.status,
+    headers: if answer.asks_to_wait { [("retry-after", "1")] } else { [] },
+  }
 }
 
 fn event_json(kind: Str, recipient: Str, day: Int) -> Text {
@@ -684,6 +702,52 @@ test "a batch whose replies are lost is filtered afresh, and sent once" {
     expect run_command("sync").exit_code == 0
     expect since.outgoing_calls("POST").map(call => call.body) == [batch_json(["cat@example.com"])]
     expect Peers.sent.size == 1
+  })
+}
+
+// ## A batch's name
+
+const earlier_version_held =
+  "syncer: jan.json stays in the queue: an earlier version may have been sent under that name\n"
+
+// Runs a sync, and returns how it ended and the bodies that it posted.
+fn sync_posts() -> (CommandResult, List<Text>) {
+  since = checkpoint()
+  run = run_command("sync")
+  (run, since.outgoing_calls("POST").map(call => call.body))
+}
+
+test "a batch that may have been sent keeps its name, even once sent/ is cleared" {
+  with_services(() => {
+    enqueue("jan.json", ["ann@example.com"])
+    Peers.answers = List.filled(4, Answer.failed_late)
+    expect run_command("sync").exit_code == 1
+
+    enqueue("jan.json", ["ann@example.com", "bob@example.com"])
+    enqueue("later.json", ["cat@example.com"])
+    stdout = "later.json: 1 submitted, 0 suppressed\n"
+    held = CommandResult { exit_code: 1, stdout, stderr: earlier_version_held }
+    expect sync_posts() == (held, [batch_json(["cat@example.com"])])
+
+    enqueue("jan.json", ["ann@example.com"])
+    expect run_command("sync") == CommandResult { stdout: "jan.json: 1 submitted, 0 suppressed\n" }
+
+    for name in ["jan.json", "later.json"] { remove_file("data/sent/{name}") }
+    enqueue("jan.json", ["ann@example.com"])
+    stderr = "syncer: jan.json stays in the queue: another batch with that name was already sent\n"
+    expect sync_posts() == (CommandResult { exit_code: 1, stderr }, [])
+  })
+}
+
+test "a batch that was only refused can be corrected under its name" {
+  with_services(() => {
+    enqueue("jan.json", ["ann@example.com"])
+    Peers.answers = [:invalid]
+    expect run_command("sync").exit_code == 1
+
+    enqueue("jan.json", ["ann@example.com", "bob@example.com"])
+    expect run_command("sync") == CommandResult { stdout: "jan.json: 2 submitted, 0 suppressed\n" }
+    expect Peers.sent["jan.json"] == ["ann@example.com", "bob@example.com"]
   })
 }
 
