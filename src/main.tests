@@ -751,6 +751,87 @@ test "a batch that was only refused can be corrected under its name" {
   })
 }
 
+type Answers = List<Answer> where it.size <= 4
+type Mishap = no_mishap | killed_during_call | power_cut_after | list_rebuilt
+data Attempt { recipient: Person, answers: Answers, mishap: Mishap }
+type Attempts = List<Attempt> where it.size <= 5
+
+test "whatever the provider answers, a name is free until something may have gone out under it" (
+  attempts: Attempts,
+) {
+  with_services(() => {
+    var owner: Person? = none, is_confirmed = false
+    for Attempt { recipient, answers, mishap } in attempts {
+      enqueue("jan.json", ["{recipient.name}@example.com"])
+      Peers.answers = answers
+      if is_confirmed or (owner else recipient) != recipient {
+        (run, posts) = sync_posts()
+        expect run.exit_code == 1 and run.stdout == "" and posts.is_empty()
+        expect owner == recipient or run.stderr == earlier_version_held
+      } else if mishap is :killed_during_call {
+        kill_sync_during_call()
+        owner = recipient
+      } else {
+        (run, posts) = sync_posts()
+        given = (answers + [Answer.accepted])[..posts.size]
+        if not given.all(answer => 400 <= answer.status <= 499) { owner = recipient }
+        is_confirmed = given.has(:accepted)
+        expect not posts.is_empty() and run.exit_code == if is_confirmed { 0 } else { 1 }
+
+        // What's reported as submitted is what went out.
+        expect run.stdout == "" or Peers.sent["jan.json"] == ["{recipient.name}@example.com"]
+      }
+
+      if read_file("data/sent/jan.json") is not none { remove_file("data/sent/jan.json") }
+      if mishap is :power_cut_after { power_loss() }
+      if mishap is :list_rebuilt { remove_file("data/suppressions.json") }
+    }
+  })
+}
+
+fn kill_sync_during_call() {
+  set_peer_behavior("provider", Behavior { path: "/batches", delay: 10s })
+  since = checkpoint()
+  process = start_command("sync")
+  wait_for(5s, () => not since.outgoing_calls("POST").is_empty())
+  process.signal(:kill)
+  wait(20s)
+  set_peer_behavior("provider", Behavior { path: "/batches" })
+}
+
+test "no mix of refusals and unclear answers frees a name, and refusals alone always do" {
+  with_services(() => {
+    enqueue("jan.json", ["ann@example.com"])
+    first = each(Answer.all.filter(answer => answer is not :accepted))
+    Peers.answers = [:too_many, first, :invalid]
+    expect run_command("sync").exit_code == 1
+
+    Peers.answers = [:invalid]
+    expect run_command("sync").exit_code == 1
+
+    enqueue("jan.json", ["bob@example.com"])
+    expect sync_posts().1.size == if 400 <= first.status <= 499 { 1 } else { 0 }
+  })
+}
+
+test "whatever fails, a batch that the provider would drop isn't reported as submitted" {
+  with_services(() => {
+    enqueue("jan.json", ["ann@example.com"])
+    _ = simulate(() => run_command("sync"))
+    power_loss()
+    wait(1m)  // The provider may act on a call late.
+    has_left_queue = not is_queued("jan.json")
+    if read_file("data/sent/jan.json") is not none { remove_file("data/sent/jan.json") }
+
+    // The file is corrected, or else its name is used again for a new batch that's just the same.
+    recipient = if has_left_queue { "ann@example.com" } else { "bob@example.com" }
+    is_name_used = Peers.sent.has("jan.json")
+    enqueue("jan.json", [recipient])
+    (run, posts) = sync_posts()
+    expect not is_name_used or (run.exit_code == 1 and run.stdout == "" and posts.is_empty())
+  })
+}
+
 // ## Crashes, lost replies and races
 
 // Ann has complained, Bob has unsubscribed, and the first batch will bounce from gone@example.com.
