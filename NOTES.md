@@ -13,10 +13,6 @@
 - **Are a domain's other spellings the same domain?** Not here, because SPEC.md only lowercases it.
   So a complaint from `bücher.de` doesn't stop mail to `xn--bcher-kva.de`, nor one from `example.com`
   to `example。com` or `ｅxample.com`. Converting domains by IDNA would change the saved list's keys.
-- **Should an unconfirmed batch be held once it's edited?** It's submitted again under the same key.
-  If the provider did take the first version, it drops the new one, which `sync` reports as
-  submitted. The same goes for a name that's used again after sent/ was cleared, or in another data
-  folder. Holding an edited batch would take a saved mark for each try, and a way to clear it.
 - **Should `sync` refuse a missing list once sent/ has been cleared too?** The ticket names only
   sent/, so it then starts a new list without a word, which lacks the events that the feeds have
   expired.
@@ -34,6 +30,8 @@
 8. A save never loses an event or a sign-up that an earlier run saved.
 9. An event counts for every plain address in it, and for no other.
 10. After a feed's URL changes, none of its events is skipped, and no saved one is lost.
+11. A batch is never reported as submitted when other contents may have been sent under its name
+    from this folder.
 
 ## Other rules
 - Events and sign-ups are ordered by when they happened, not by when they arrived, and an unsubscribe
@@ -54,7 +52,12 @@
   count, so write a batch under another name and then rename it.
 - Recipients are submitted in normalized form. A batch with none left is moved to sent/ without a call.
 - A batch that's malformed, refused or unconfirmed stays in the queue and doesn't stop the others.
-  An unconfirmed one may have been sent, so don't rename or edit it.
+  An unconfirmed one may have been sent, so renaming it may send it twice.
+- A try leaves a name free only if it never reached the provider, or got a 4xx that doesn't say that
+  something was done. A redirect or any 5xx takes the name, even a 503 with Retry-After.
+- A batch that never needed a call leaves its name free once sent/ is cleared. One that needs none
+  after an unconfirmed try keeps its name for good.
+- A batch whose file in tried/ is damaged is held. If that file can't be saved, the run stops.
 - If a batch's file is replaced or removed while it's being sent, sent/ gets a copy of the version
   that was read, which only its owner can read. A replacement is held. A batch that's removed during
   a run but before its turn isn't sent, and is reported as held.

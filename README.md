@@ -45,6 +45,30 @@ Build it with `stet release -o out/syncer`, and ship the whole of out/. Then:
 | 2 | A wrong option or setting, or a file that can't be read or saved |
 | 3 | A feed couldn't be read, so nothing more was submitted |
 
+## A batch's name
+
+The provider sends at most one batch under each name. So once a batch may have been sent, its name
+belongs to that file's contents, byte for byte. That's after any try without a clear answer, even if
+a later try is refused, and after a run that's killed during the call.
+
+- The unchanged file is tried again. Other contents under its name are held without a call.
+- A batch that only ever got 4xx answers can be corrected under its name.
+- A confirmed name stays taken after data/sent/ is cleared. A new batch of that name is held,
+  whatever is in it.
+
+This is recorded in data/tried/, which has a small file for each name. Don't clear that folder.
+
+## Limits
+
+- A name is known to be taken only in the data folder that it was tried from, and only if it was
+  tried by a release that keeps data/tried/. If you use any other name again, the provider drops
+  the batch, and `sync` reports it as submitted.
+- Soft bounces are "repeated" only if there are three within 30 days. They then suppress the address
+  for good.
+- `Ann@example.com` and `ann@example.com` are different addresses, though most mail hosts treat
+  them as one. So are a domain's other spellings, such as `bücher.de` and `xn--bcher-kva.de`, or
+  `example.com` and `example。com`. An event for one doesn't stop mail to the other.
+
 ## What the servers have to offer
 
 Each gets its token as `Authorization: Bearer`. Both have `GET /events`, which starts at the
@@ -84,6 +108,14 @@ in it is suppressed. What goes there is the version that was read for sending, e
 replaced or removed during the call. If `sync` exits with 0, every batch that it listed has left
 the queue.
 
+**Proved of a batch's name:**
+- A batch is submitted, or moved to sent/, only if its name has no mark in tried/, or has an open
+  one with the hash of the contents that were read. That mark is saved before the call.
+- A mark never gets another hash, and once it's closed it's never opened again. It's closed before
+  a batch that's done leaves the queue.
+- A mark is removed only if it wasn't there before the call, and each try was refused. Which answers
+  count as refusals is only tested.
+
 **Proved of each list that's saved,** even after a feed has failed:
 - It keeps every event that was loaded, has every one that was pulled, and has no others. An
   address's latest complaint, hard bounce or unsubscribe stands for the earlier ones of its kind.
@@ -107,24 +139,25 @@ the queue.
 **Where the proofs stop.** They're about one run, and end at the calls that read and write a file or
 make a request. They take the servers' word that a feed has no more, and that a batch was accepted.
 An event that a feed gets after its last page was read can't stop the next batch, which may be
-retried for three minutes. The provider confirms a name, so after an unconfirmed try, the version
-that it sent may be an earlier one. A file that's replaced in the moment between its last reading and
+retried for three minutes. The provider confirms a name, so after an unconfirmed try, it may have
+sent the batch as it was filtered then. A file that's replaced in the moment between its last reading and
 its move or removal isn't noticed. An event only counts for a recipient with the same normalized
-address, and NOTES.md lists spellings that differ. The proofs don't say that a run finishes, or that
+address. The proofs don't say that a run finishes, or that
 a good batch is never held.
 
 **Checked at run time:** every address in the list or in a batch is normalized, and every queued
 recipient is a plain address.
 
 **Only tested:**
-- the names of the JSON fields, and refusing a malformed page or batch or a damaged list
+- the names of the JSON fields, and refusing a malformed page or batch or a damaged list or mark
 - which addresses count as plain, and finding them in an event's address
 - which URL and token each server gets, telling URLs apart by their SHA-256 hashes, how a cursor
   goes into a URL, and the files' paths
 - which files count as batches, their order, recognizing one in sent/, and that each gets there
-- that the list survives kills, power cuts and runs at the same time
+- that the list and the marks survive kills, power cuts and runs at the same time
 - that every good batch goes out, and only once, which also depends on the provider's keys
 - retries and the rate limit
 - what the commands print, and their other exit codes
 
-One test compares sequences of events, lifts, syncs, outages and power cuts with a plain model.
+One test compares sequences of events, lifts, syncs, outages, moved feeds and power cuts with a plain
+model. Another does so for a batch's name, with edits, kills and every kind of answer.

@@ -10,6 +10,7 @@ import ./address { Address }
 import ./batch { Batch }
 import ./explain { explain }
 import ./feed
+import ./marks
 import ./queue
 import ./services
 import ./store
@@ -108,6 +109,7 @@ fn main() -> u8 {
       Refusal(:future_sign_up) => io.report(2, "syncer: --at is in the future")
       Refusal(:bad_setting(line)) => io.report(2, "syncer: {line}")
       store.DamagedList(e) => io.report(2, "syncer: suppressions.json is damaged: {e.reason}")
+      marks.DamagedMark(e) => io.report(2, "syncer: {e}")
       io.Error(e) => io.report(2, "syncer: {e}")
       sync.LostList(_) => io.report(
         2,
@@ -155,8 +157,7 @@ claim before services.Services.submit(_, _, outgoing) {
 // not the provider confirmed that one.
 claim before services.Services.submit(_, _, _) {
   sync.has_read_both_feeds()
-    and (after services.Services.submit(_, _, _) returned _ { sync.has_read_both_feeds() })
-    and after services.Services.submit(_, _, _) failed _ { sync.has_read_both_feeds() }
+    and after services.Services.submit(_, _, _) returned _ { sync.has_read_both_feeds() }
 }
 
 // A feed is always asked for the page after its latest one, in this run or the one that saved. If
@@ -265,7 +266,7 @@ claim before services.Services.submit(_, name, _) {
 
 // A batch moves to sent/ only if the provider has confirmed it, or everyone in it is suppressed.
 claim before queue.mark_sent(_, name, _) {
-  services.Services.submit(name: name) returned _
+  services.Services.submit(name: name) returned :confirmed
     or (last store.save(_, saved) returned _
       and last queue.load(_, loaded_name) returned queued
       and loaded_name == name
@@ -284,10 +285,53 @@ claim before queue.remove(_, name) {
   last queue.standing(_, checked_name) returned :already_sent and checked_name == name
 }
 
+// ## Rules: a batch's name
+
+// A batch is submitted, or taken for done, only if its name was free, or was marked for the same
+// contents and not closed.
+claim before services.Services.submit(_, name, _) { may_use_name(name) }
+claim before queue.mark_sent(_, name, _) { may_use_name(name) }
+
+spec fn may_use_name(name: Str) -> Bool {
+  last marks.load(_, marked_name) returned earlier
+    and last queue.load(_, loaded_name) returned queued
+    and marked_name == name
+    and loaded_name == name
+    and (earlier is none or earlier == marks.open_for(queued.contents))
+}
+
+// Its name is marked for its contents before the call, so the mark outlasts a kill during it.
+claim before services.Services.submit(_, name, _) {
+  last queue.load returned queued
+    and last marks.save(_, marked_name, mark) returned _
+    and marked_name == name
+    and mark == marks.open_for(queued.contents)
+    and after marks.remove(_, _) returned _ { marks.save called }
+}
+
+// A mark is never changed to other contents, and is never opened again.
+claim before marks.save(_, name, mark) {
+  last marks.load(_, marked_name) returned earlier
+    and marked_name == name
+    and if earlier is some(was) {
+      mark.sha256 == was.sha256 and (mark.is_closed or not was.is_closed)
+    }
+}
+
+// A name is freed only if it was free before this call, and every try of the call was refused.
+claim before marks.remove(_, name) {
+  last marks.load(_, marked_name) returned earlier
+    and last services.Services.submit(_, submitted_name, _) returned :refused(_)
+    and (marked_name, submitted_name) == (name, name)
+    and earlier is none
+}
+
 // ## Rules: no other way to write or send
 
 claim never uses files except [
   files.read,
+  marks.save,
+  marks.remove,
   store.lock,
   store.save,
   queue.create,

@@ -751,6 +751,38 @@ test "a batch that was only refused can be corrected under its name" {
   })
 }
 
+test "a malformed version, or one with nobody left to mail, doesn't take over a name either" {
+  with_services(() => {
+    enqueue("jan.json", ["ann@example.com"])
+    Peers.answers = [:cut_off, :invalid]
+    expect run_command("sync").exit_code == 1
+
+    write_file("data/queue/jan.json", each("\{", batch_json([])))
+    expect sync_posts() == (CommandResult { exit_code: 1, stderr: earlier_version_held }, [])
+  })
+}
+
+test "a batch that needed no call leaves its name free once sent/ is cleared" {
+  with_services(() => {
+    enqueue("jan.json", [])
+    expect run_command("sync").exit_code == 0
+
+    remove_file("data/sent/jan.json")
+    enqueue("jan.json", ["ann@example.com"])
+    expect run_command("sync") == CommandResult { stdout: "jan.json: 1 submitted, 0 suppressed\n" }
+  })
+}
+
+test "a damaged mark holds its own batch, and no other" {
+  with_services(() => {
+    for name in ["1.json", "2.json"] { enqueue(name, ["cat@example.com"]) }
+    write_file("data/tried/1.json", each("", "\{\}"))
+    run = run_command("sync")
+    expect run.exit_code == 1 and run.stderr.contains("tried/ is damaged")
+    expect Peers.sent.keys() == ["2.json"]
+  })
+}
+
 type Answers = List<Answer> where it.size <= 4
 type Mishap = no_mishap | killed_during_call | power_cut_after | list_rebuilt
 data Attempt { recipient: Person, answers: Answers, mishap: Mishap }
@@ -868,7 +900,8 @@ test "whatever fails, nothing goes out before the list is saved, and the next ru
 
 test "nothing is submitted if the list can't be saved" {
   with_two_batches(() => {
-    write_file("data/sent/notes", "")  // The folders exist, so the save is the first write.
+    // The folders exist, so the save is the first write.
+    for folder in ["sent", "tried"] { write_file("data/{folder}/notes", "") }
     set_disk_fault(:full)
     run = run_command("sync")
     expect run.exit_code == 2 and run.stderr.contains("suppressions.json")

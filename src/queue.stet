@@ -1,11 +1,13 @@
 // The batches in the data folder. Each is a file in queue/, and moves to sent/ when it's done.
 import io
 import ./batch { Batch }
+import ./marks
 
 // Creates the data folder too, if it's missing.
 pub fn create(folder: Path) {
   io.make_folders("{folder}/queue")
   io.make_folders("{folder}/sent")
+  io.make_folders("{folder}/tried")
 }
 
 // Returns the queued batches' file names, in order.
@@ -48,7 +50,13 @@ pub fn standing(folder: Path, name: Str) -> Standing {
   if sent == io.read(queued_file(folder, name)) { :already_sent } else { :name_reused }
 }
 
-pub fn remove(folder: Path, name: Str) { io.remove(queued_file(folder, name)) }
+// Takes a batch that's in sent/ already out of the queue.
+pub fn remove(folder: Path, name: Str) {
+  claim before io.remove(_, _) { marks.close(folder, name) returned _ }
+
+  marks.close(folder, name)
+  io.remove(queued_file(folder, name))
+}
 
 // Whether a batch that's done is out of the queue, or another has taken its name there.
 pub type Departure = left_queue | replaced
@@ -57,28 +65,35 @@ pub type Departure = left_queue | replaced
 // the lock, so its file may have been replaced or removed since.
 pub fn mark_sent(folder: Path, name: Str, contents: [u8]) -> Departure {
   // Nothing else is put there, so a file is only moved if it has just been seen to be that batch.
-  claim before io.rename_new(from, _, _) {
+  claim before io.rename(from, _, _) {
     last io.read(path, _) returned seen and path == from and seen == contents
   }
 
   claim before io.save_private(_, saved) { saved == contents }
-  claim never uses files except [files.read, io.rename_new, io.save_private]
+  claim never uses files except [files.read, io.rename, io.save_private, marks.close]
+
+  // Its name is closed before it leaves the queue.
+  claim before io.rename(_, _, _) { marks.close(folder, name) returned _ }
+  claim if succeeds { marks.close(folder, name) returned _ }
 
   // It has left the queue only if it was moved, or its file is gone.
   claim if succeeds and result is :left_queue {
-    io.rename_new returned _ or io.read failed io.Error { reason: :missing, .. }
+    io.rename returned _ or io.read failed io.Error { reason: :missing, .. }
   }
+
+  // The copy comes first, so that a run that dies after closing the name leaves a batch that the
+  // next one knows to be done. It's private, since the original's permissions may have gone.
+  io.save_private(sent_file(folder, name), contents)
+  marks.close(folder, name)
 
   queued: List<u8>? = io.read(queued_file(folder, name)) catch io.Error { reason: :missing, .. } {
     none
   }
 
   if queued is some(seen) and seen == contents {
-    io.rename_new(queued_file(folder, name), sent_file(folder, name))
+    io.rename(queued_file(folder, name), sent_file(folder, name))
     return :left_queue
   }
 
-  // The copy is private, since the original's permissions have gone with it.
-  io.save_private(sent_file(folder, name), contents)
   if queued is none { :left_queue } else { :replaced }
 }

@@ -1,5 +1,6 @@
 // The two servers that the syncer calls, and how hard it tries them.
 import codec
+import error
 import json
 import rate_limit
 import sha256
@@ -49,10 +50,9 @@ pub fn Services.new(provider: Server, preferences: Server, rate: Rate) -> Servic
 }
 
 // The time limit keeps a long Retry-After from sending a batch that was filtered hours before.
-fn with_retries(api: web.Client) -> web.Client {
-  retry = web.Retry { statuses: [429, 500, 502, 503, 504], first_delay: 1s, time_limit: 3m }
-  web.Client { ..api, timeout: 30s, retry }
-}
+const retry = web.Retry { statuses: [429, 500, 502, 503, 504], first_delay: 1s, time_limit: 3m }
+
+fn with_retries(api: web.Client) -> web.Client { web.Client { ..api, timeout: 30s, retry } }
 
 pub fn Services.server(self, source: Source) -> read Server {
   match source {
@@ -61,12 +61,16 @@ pub fn Services.server(self, source: Source) -> read Server {
   }
 }
 
+// A batch that's refused can't have been sent by any of its tries. One that's unclear may have
+// been.
+pub type Reply = confirmed | refused(error.Error) | unclear(error.Error)
+
 // Asks the provider to send a batch. Its name is the idempotency key, so a batch whose reply was
 // lost can be submitted again, in this run or a later one, and is still sent only once.
-pub fn Services.submit(self, name: Str, outgoing: Batch) {
-  // It posts just this batch to the provider, under its name, and succeeds only if that does.
-  claim before web.Client.request(api, path, call) {
-    identical(api, @provider.api)
+pub fn Services.submit(self, name: Str, outgoing: Batch) -> Reply {
+  // It posts just this batch to the provider, under its name.
+  claim before web.Client.send(api, path, call) {
+    identical(api, web.Client { ..@provider.api, retry: none })
       and path == "/batches"
       and call.method == "POST"
       and call.headers == [("idempotency-key", name.percent_encode())]
@@ -74,11 +78,46 @@ pub fn Services.submit(self, name: Str, outgoing: Batch) {
       and json.spells(body, outgoing)
   }
 
-  claim if succeeds { web.Client.request returned _ }
-  claim never uses network except [web.Client.request]
+  claim if result is :confirmed {
+    any web.Client.send(_, _, _) returned answer {
+      answer.status() is some(200..=299) or (answer is :response(got) and got.says_it_was_done())
+    }
+  }
 
-  key = name.percent_encode()
-  body = json.encode(outgoing)
-  call = web.Request { method: "POST", headers: [("idempotency-key", key)], body: :json(body) }
-  _ = @provider.api.request("/batches", call)
+  claim if result is :refused(_) {
+    every web.Client.send(_, _, _) returned answer { is_refusal(answer) }
+  }
+
+  claim never uses network except [web.Client.send]
+
+  call = web.Request {
+    method: "POST",
+    headers: [("idempotency-key", name.percent_encode())],
+    body: :json(json.encode(outgoing)),
+    truncate_body: true,
+  }
+
+  // The client's own retries would hide the earlier answers, and take a 503 for a refusal.
+  api = web.Client { ..@provider.api, retry: none }
+  var is_refused = true
+  outcome = web.with_retries(call, web.Retry { ..retry, keep_last_response: true }, () => {
+    answer = api.send("/batches", call)
+    if not is_refusal(answer) { is_refused = false }
+    answer
+  })
+
+  _ = outcome.require_success(call) catch e {
+    return if is_refused { :refused(e) } else { :unclear(e) }
+  }
+
+  :confirmed
+}
+
+// Whether a try never left, or got a 4xx with no sign that it was carried out all the same.
+fn is_refusal(answer: web.SendResult) -> Bool {
+  match answer {
+    :not_sent(_) | :invalid(_) => true
+    :response(got) if got.maybe_duplicate or got.admits_effect() => false
+    else => answer.status() is some(400..=499)
+  }
 }

@@ -1,9 +1,11 @@
 // A run of the sync command: pull, save, and then filter and submit each queued batch.
 import error
+import json
 import printf
 import tasks
 import ./address { Address }
 import ./feed
+import ./marks
 import ./queue
 import ./services { Services, Source }
 import ./store { Position, State }
@@ -228,6 +230,9 @@ fn Run.save(edit self, is_behind: Bool) {
 
 // ## Sending
 
+const name_was_used: LogLine = "another batch with that name was already sent"
+const name_was_tried: LogLine = "an earlier version may have been sent under that name"
+
 spec fn has_left_queue(batch_name: Str) -> Bool {
   queue.mark_sent(name: batch_name) returned :left_queue
     or queue.remove(name: batch_name) returned _
@@ -239,7 +244,7 @@ fn Run.send(self, name: Str) -> Outcome {
     :new => @submit(name)
 
     // The provider would take it for a repeat, and drop it without a word.
-    :name_reused => :held("another batch with that name was already sent")
+    :name_reused => :held(name_was_used)
 
     // A power cut during the move to sent/ can leave a batch in both folders.
     :already_sent => {
@@ -251,10 +256,24 @@ fn Run.send(self, name: Str) -> Outcome {
 }
 
 fn Run.submit(self, name: Str) -> Outcome {
-  queued = queue.load(@folder, name) catch e { return :held("{e}") }
+  earlier = marks.load(@folder, name) catch e { return :held("{e}") }
+  queued = queue.load(@folder, name) catch e {
+    // The version that was tried wasn't malformed.
+    return :held(if earlier is not none and e is json.Error(_) { name_was_tried } else { "{e}" })
+  }
+
+  mark = marks.open_for(queued.contents)
+  if earlier is some(taken) and taken != mark {
+    return :held(if taken.sha256 == mark.sha256 { name_was_used } else { name_was_tried })
+  }
+
   outgoing = queued.batch.filter(@state.list)
   if not outgoing.recipients.is_empty() {
-    @services.submit(name, outgoing) catch e { return :held("the provider didn't confirm it: {e}") }
+    // Even a mark that's there is saved, since the last run may have died before it was durable.
+    marks.save(@folder, name, mark)
+    reply = @services.submit(name, outgoing)
+    if reply is :refused(_) and earlier is none { marks.remove(@folder, name) }
+    if reply is :refused(e) | :unclear(e) { return :held("the provider didn't confirm it: {e}") }
   }
 
   departure = queue.mark_sent(@folder, name, queued.contents)
