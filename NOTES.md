@@ -1,18 +1,6 @@
 # Notes
 
 ## Open questions
-- **What do the two services' APIs look like?** SPEC.md names no provider, so README.md sets out a
-  small API for both. It supposes that the provider sends at most once for each idempotency key.
-- **Should an unsubscribe stop account notices too?** It does here, because SPEC.md says that no
-  submitted batch contains a suppressed address.
-- **How many soft bounces are "repeated"?** Three within 30 days. They then suppress the address for
-  good, because SPEC.md gives no way to clear anything but an unsubscribe.
-- **Is `Ann@example.com` the same person as `ann@example.com`?** Not here, because SPEC.md leaves
-  the local part unchanged. Most mail hosts disagree, so a complaint from one spelling doesn't stop
-  mail to the other.
-- **Are a domain's other spellings the same domain?** Not here, because SPEC.md only lowercases it.
-  So a complaint from `bücher.de` doesn't stop mail to `xn--bcher-kva.de`, nor one from `example.com`
-  to `example。com` or `ｅxample.com`. Converting domains by IDNA would change the saved list's keys.
 - **Should `sync` refuse a missing list once sent/ has been cleared too?** The ticket names only
   sent/, so it then starts a new list without a word, which lacks the events that the feeds have
   expired.
@@ -45,7 +33,6 @@
   doesn't. A feed's old position is kept until the new URL has given one.
 - An event that an earlier release saved under its whole text, such as `rfc822; ann@example.com`,
   counts for the plain addresses in it too.
-- A domain's Unicode and `xn--` spellings are different addresses.
 - A recipient has to be a plain address, with no name, spaces, quotes, brackets or invisible
   characters. A batch with any other, or with an unknown field, stays in the queue.
 - Batches go out in the order of their names. Only files that end in .json and don't start with a dot

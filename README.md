@@ -5,7 +5,8 @@ page, and merges them into one suppression list. It saves the list, takes the su
 out of each queued batch, and submits what's left to the provider.
 
 The reasons, strongest first, are a complaint, a hard bounce, an unsubscribe, and three soft bounces
-within 30 days. Only an unsubscribe can be lifted.
+within 30 days. Each stops every batch, including account notices. Only an unsubscribe can be
+lifted.
 
 ## Running it
 
@@ -42,7 +43,7 @@ Build it with `stet release -o out/syncer`, and ship the whole of out/. Then:
 |-|-|
 | 0 | Done |
 | 1 | A batch stays in the queue, or the address is still suppressed after `lift` |
-| 2 | A wrong option or setting, or a file that can't be read or saved |
+| 2 | A wrong option or setting, a missing list, or a file that can't be read or saved |
 | 3 | A feed couldn't be read, so nothing more was submitted |
 
 ## A batch's name
@@ -60,9 +61,9 @@ This is recorded in data/tried/, which has a small file for each name. Don't cle
 
 ## Limits
 
-- A name is known to be taken only in the data folder that it was tried from, and only if it was
-  tried by a release that keeps data/tried/. If you use any other name again, the provider drops
-  the batch, and `sync` reports it as submitted.
+- A data folder doesn't know the names that other data folders have used, or those of batches that
+  were tried before it had tried/ and aren't in sent/. If you give other contents such a name, the
+  provider may drop them while `sync` reports them as submitted.
 - Soft bounces are "repeated" only if there are three within 30 days. They then suppress the address
   for good.
 - `Ann@example.com` and `ann@example.com` are different addresses, though most mail hosts treat
@@ -109,12 +110,12 @@ replaced or removed during the call. If `sync` exits with 0, every batch that it
 the queue.
 
 **Proved of a batch's name:**
-- A batch is submitted, or moved to sent/, only if its name has no mark in tried/, or has an open
-  one with the hash of the contents that were read. That mark is saved before the call.
-- A mark never gets another hash, and once it's closed it's never opened again. It's closed before
-  a batch that's done leaves the queue.
-- A mark is removed only if it wasn't there before the call, and each try was refused. Which answers
-  count as refusals is only tested.
+- A batch is submitted, or moved to sent/, only if its name has no record in tried/, or has an
+  open one with the SHA-256 hash of the contents that were read. That's saved before the call.
+- A record never gets another hash. It's closed before a batch that's done leaves the queue, and is
+  never opened again.
+- A record is removed only if it wasn't there before the call, and each try was refused. Which
+  answers count as refusals is only tested.
 
 **Proved of each list that's saved,** even after a feed has failed:
 - It keeps every event that was loaded, has every one that was pulled, and has no others. An
@@ -140,21 +141,20 @@ the queue.
 make a request. They take the servers' word that a feed has no more, and that a batch was accepted.
 An event that a feed gets after its last page was read can't stop the next batch, which may be
 retried for three minutes. The provider confirms a name, so after an unconfirmed try, it may have
-sent the batch as it was filtered then. A file that's replaced in the moment between its last reading and
-its move or removal isn't noticed. An event only counts for a recipient with the same normalized
-address. The proofs don't say that a run finishes, or that
-a good batch is never held.
+sent the batch as it was filtered then. A file that's replaced in the moment between its last reading
+and its move or removal isn't noticed. An event only counts for a recipient with the same normalized
+address. The proofs don't say that a run finishes, or that a good batch is never held.
 
 **Checked at run time:** every address in the list or in a batch is normalized, and every queued
 recipient is a plain address.
 
 **Only tested:**
-- the names of the JSON fields, and refusing a malformed page or batch or a damaged list or mark
+- the names of the JSON fields, and refusing a malformed page or batch or a damaged list or record
 - which addresses count as plain, and finding them in an event's address
 - which URL and token each server gets, telling URLs apart by their SHA-256 hashes, how a cursor
   goes into a URL, and the files' paths
 - which files count as batches, their order, recognizing one in sent/, and that each gets there
-- that the list and the marks survive kills, power cuts and runs at the same time
+- that the list and tried/ survive kills, power cuts and runs at the same time
 - that every good batch goes out, and only once, which also depends on the provider's keys
 - retries and the rate limit
 - what the commands print, and their other exit codes
