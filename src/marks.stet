@@ -41,6 +41,8 @@ pub fn save(folder: Path, name: Str, mark: Mark) {
     path == mark_file(folder, name) and json.spells(contents, mark) and is_durable
   }
 
+  claim never uses files except [io.save]
+
   io.save(mark_file(folder, name), json.encode(mark))
 }
 
@@ -55,3 +57,8 @@ pub fn close(folder: Path, name: Str) {
 }
 
 pub fn remove(folder: Path, name: Str) { io.remove(mark_file(folder, name)) }
+
+// The next run loads just the mark that this one saved.
+pub proof fn saved_mark_reads_back(mark: Mark) {
+  claim json.decode_saved<Mark>(json.encode(mark)) == mark
+}

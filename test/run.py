@@ -56,11 +56,11 @@ settings = {
 }
 
 
-def run(*arguments, exit_code=0):
+def run(*arguments, exit_code=0, stderr=""):
     start = time.monotonic()
     command = [os.environ["PROGRAM"], "--data", "mail", *arguments]
     result = subprocess.run(command, env={**os.environ, **settings}, capture_output=True, text=True)
-    assert (result.returncode, result.stderr) == (exit_code, ""), result
+    assert (result.returncode, result.stderr) == (exit_code, stderr), result
     print(f"{arguments[0]}: {time.monotonic() - start:.1f} s")
     return result.stdout
 
@@ -88,3 +88,12 @@ enqueue("welcome.json", [0, 1, 2])
 assert run("sync") == "welcome.json: 1 submitted, 2 suppressed\n"
 assert submitted["welcome.json"] == ["User2@example.com"]
 assert os.listdir("mail/queue") == []
+
+# The longest name that a file can have stays taken once sent/ is cleared.
+longest = "n" * 250 + ".json"
+enqueue(longest, [3])
+assert run("sync") == f"{longest}: 1 submitted, 0 suppressed\n"
+os.remove(f"mail/sent/{longest}")
+enqueue(longest, [3])
+held = f'syncer: "{longest}" stays in the queue: another batch with that name was already sent\n'
+assert run("sync", exit_code=1, stderr=held) == ""
