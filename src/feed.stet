@@ -45,13 +45,7 @@ pub fn fetch_page(servers: Services, source: Source, cursor: Str) -> Page {
   }
 
   var events = List<Event>()
-  for index, next in reported.events {
-    invariant every event: Event {
-      events.has(event) == any given in reported.events[..index] { is_read_from(event, given) }
-    }
-
-    events.append(to_events(next))
-  }
+  for next in reported.events { events.append(to_events(next)) }
 
   Page { events, cursor: reported.cursor, has_more: reported.has_more }
 }

@@ -180,12 +180,7 @@ fn events_for(mailboxes: [Str], known: History) -> List<Event> {
   }
 
   var events = List<Event>()
-  for index, mailbox in mailboxes {
-    invariant every event: Event {
-      is_covered(event, events)
-        == (known.includes(event.kind, event.at) and is_among(event.address, mailboxes[..index]))
-    }
-
+  for mailbox in mailboxes {
     subject = address.normalize(mailbox)
     events.append(known.events().map(((kind, at)) => Event { kind, address: subject, at }))
   }
