@@ -1,9 +1,9 @@
 # Notes
 
 ## Open questions
-- **Should `sync` refuse a missing list once sent/ has been cleared too?** The ticket names only
-  sent/, so it then starts a new list without a word, which lacks the events that the feeds have
-  expired.
+- **Should `import` take an export whose sign-up is in the future?** A list can only have one if the
+  clock was ahead when it was recorded, or is behind now. `export` prints it, and `import` refuses
+  the file until that time, since such a sign-up would cancel unsubscribes that are still to come.
 
 ## Rules that must always hold
 1. A submitted batch never contains an address whose normalized form is suppressed.
@@ -20,6 +20,13 @@
 10. After a feed's URL changes, none of its events is skipped, and no saved one is lost.
 11. A batch is never reported as submitted when other contents may have been sent under its name
     from this folder.
+12. An export, imported into a new list, gives every plain address the same reasons as the original
+    does, also after the same later events and sign-ups.
+13. An import takes effect whole or not at all, even if it's killed. Repeating it or reordering its
+    rows gives the same list.
+14. An import loses nothing, and lifts only an unsubscribe that came before one of its sign-ups.
+15. An export never exits with 0 unless all its output was written.
+16. Once a batch may have been sent, a missing list is started again only if the operator asks.
 
 ## Other rules
 - Events and sign-ups are ordered by when they happened, not by when they arrived, and an unsubscribe
@@ -50,6 +57,15 @@
   a run but before its turn isn't sent, and is reported as held.
 - A queued batch with the name of one in sent/ is removed if they're identical, and otherwise held.
 - A call is tried up to four times, within three minutes.
-- `sync` and `lift` wait for each other. `why` and `lift` use the saved list without pulling, and
-  refuse a folder that has none. `sync` refuses a damaged list, even with `--rebuild`. A file that's
-  valid JSON but has no list in it counts as damaged.
+- `sync`, `lift` and `import` wait for each other, even in a dry run. `why` and `export` don't wait.
+- Only `sync` pulls. `why`, `lift` and `export` refuse a folder that has no list. Every command
+  refuses a damaged one, even with `--rebuild` or `--new`. A file that's valid JSON but has no list
+  in it counts as damaged.
+- `import` checks its file before it looks at the data folder, so a bad file creates nothing. A
+  sign-up is in the future if it's later than that check.
+- Column names and types are matched exactly, and no field is trimmed. A header may repeat only the
+  names that are ignored. An empty file lacks the columns, but a header alone is a good file.
+- A row with more or fewer fields than the header is bad, since a stray comma may have cut off an
+  address. Only an empty line is blank, so a line of spaces or commas is a bad row.
+- A bad row is named once, for its first fault.
+- `import --new` gives the "may be behind" warning for the list that it starts.
