@@ -28,9 +28,10 @@ Build it with `stet release -o out/syncer`, and ship the whole of out/. Then:
 - `sync` pulls both feeds before each batch, and moves each finished batch to data/sent/. It's safe
   to run again after any failure. Give every batch a name that has never been used. `--rate N` is
   the provider's limit in calls a minute, and is 600 by default.
-- If the list is missing though data/sent/ has a batch, `sync` calls nobody and exits with 2. Restore
-  the list if you can. `sync --rebuild` starts a new one, which lacks the sign-ups and any events
-  that the feeds have expired. That option makes no difference where there's a list.
+- If the list is missing though data/sent/ has a batch, or data/tried/ a name's record, `sync` calls
+  nobody and exits with 2. Restore the list if you can. `sync --rebuild` starts a new one, which
+  lacks the sign-ups and any events that the feeds have expired. That option makes no difference
+  where there's a list.
 - `lift` records that the person signed up again, and prints what still applies. `--at` is when they
   did so, and is required, so that an unsubscribe made since then still stands.
 - A feed whose URL has changed is read from its beginning, and the list keeps all that it had. A
@@ -127,7 +128,7 @@ the queue.
 - Its JSON reads back as the same list and cursors. Loading adds only the events that an earlier
   release saved under a longer text, for the addresses found in it.
 - A new list is started only if the file is missing, and then only with `--rebuild` or if no batch
-  was found in sent/.
+  was found in sent/ or tried/.
 
 **Proved of one address:**
 - Each reason applies exactly when its events are on record, which for soft bounces means three

@@ -222,14 +222,14 @@ spec fn was_asked_to_lift(person: Address, at: Moment) -> Bool {
     }
 }
 
-// Once a batch has been sent, a missing list stops every call and every save, until the operator
-// asks for a new one.
+// Once a batch may have been sent, a missing list stops every call and every save, until the
+// operator asks for a new one.
 claim before feed.fetch_page(_, _, _) { has_list_or_may_start_one() }
 claim before store.save(_, _) { has_list_or_may_start_one() }
 
 spec fn has_list_or_may_start_one() -> Bool {
   (last store.load returned loaded and loaded is not none)
-    or last queue.has_sent_any returned false
+    or last queue.may_have_sent_any returned false
     or any cli.read<Options>(_, _, _, _, _) returned options {
       options.command is :sync(given) and given.rebuild
     }

@@ -568,6 +568,7 @@ test "a list that goes missing after a batch was sent isn't started again unaske
 
     Peers.feeds["provider"] = [event_json("complaint", "bob@example.com", 2)]  // Ann's has expired.
     remove_file("data/suppressions.json")
+    if each(true, false) { remove_file("data/sent/1.json") }
     enqueue("2.json", ["ann@example.com", "bob@example.com"])
     since = checkpoint()
     for _ in 0..2 {
@@ -599,10 +600,10 @@ test "--rebuild makes no difference to a list that's there, even a damaged one" 
   })
 }
 
-test "whatever the folder holds, a list is started only if no batch was sent" {
+test "whatever the folder holds, a list is started only if no batch was sent or tried" {
   with_services(() => {
-    (in_sent, is_batch) = each(("0.json", true), ("notes.txt", false), (".0.json", false))
-    write_file("data/sent/{in_sent}", "")
+    (name, is_batch) = each(("0.json", true), ("notes.txt", false), (".0.json", false))
+    write_file("data/{each("sent", "tried")}/{name}", "")
     if each(true, false) { enqueue("1.json", ["cat@example.com"]) }
 
     since = checkpoint()
@@ -775,6 +776,7 @@ test "a batch that needed no call leaves its name free once sent/ is cleared" {
 
 test "a damaged mark holds its own batch, and no other" {
   with_services(() => {
+    expect run_command("sync").exit_code == 0
     for name in ["1.json", "2.json"] { enqueue(name, ["cat@example.com"]) }
     write_file("data/tried/1.json", each("", "\{\}"))
     run = run_command("sync")
@@ -816,9 +818,15 @@ test "whatever the provider answers, a name is free until something may have gon
 
       if read_file("data/sent/jan.json") is not none { remove_file("data/sent/jan.json") }
       if mishap is :power_cut_after { power_loss() }
-      if mishap is :list_rebuilt { remove_file("data/suppressions.json") }
+      if mishap is :list_rebuilt { rebuild_list() }
     }
   })
+}
+
+fn rebuild_list() {
+  remove_file("data/suppressions.json")
+  if is_queued("jan.json") { remove_file("data/queue/jan.json") }
+  expect run_command("sync --rebuild") == CommandResult {}
 }
 
 fn kill_sync_during_call() {

@@ -13,7 +13,10 @@ pub fn create(folder: Path) {
 // Returns the queued batches' file names, in order.
 pub fn names(folder: Path) -> List<Text> { io.list_names("{folder}/queue").filter(is_batch) }
 
-pub fn has_sent_any(folder: Path) -> Bool { io.list_names("{folder}/sent").any(is_batch) }
+// A name's record in tried/ counts too, since it's still there once sent/ has been cleared.
+pub fn may_have_sent_any(folder: Path) -> Bool {
+  io.list_names("{folder}/sent").any(is_batch) or io.list_names("{folder}/tried").any(is_batch)
+}
 
 // Other files may be batches that are being written.
 fn is_batch(name: Str) -> Bool { name.ends_with(".json") and not name.starts_with(".") }

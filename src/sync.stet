@@ -22,7 +22,7 @@ pub FeedFailure is Shown {
   }
 }
 
-// The list is missing from a folder that has sent batches.
+// The list is missing from a folder that may have sent batches.
 pub data LostList {}
 
 // `is_saved` is true if this run has saved `state` and hasn't changed it since.
@@ -46,7 +46,7 @@ pub fn sync(folder: Path, services: Services, may_rebuild: Bool = false) -> Int 
 
   // A new list would lack the events that the feeds have expired, and the sign-ups.
   saved = store.load(folder)
-  if saved is none and not may_rebuild and queue.has_sent_any(folder) { fail LostList {} }
+  if saved is none and not may_rebuild and queue.may_have_sent_any(folder) { fail LostList {} }
 
   var run = Run { folder, services, state: saved else State {} }
   names = queue.names(folder)
