@@ -1,6 +1,7 @@
 // syncer [--data DIR] sync [--rate N] [--rebuild]
 // syncer [--data DIR] why ADDRESS
 // syncer [--data DIR] lift ADDRESS --at TIME
+// syncer [--data DIR] export
 //
 // The rules at the end of this file are proved of every command, including any that's added.
 import cli
@@ -8,11 +9,13 @@ import io
 import time
 import ./address { Address }
 import ./batch { Batch }
+import ./entries
 import ./explain { explain }
 import ./feed
 import ./marks
 import ./queue
 import ./services
+import ./sheet
 import ./store
 import ./sync
 
@@ -26,6 +29,7 @@ type Command =
   | sync(Sync)                          // pull new events, and submit the queued batches
   | why(address: address.Plain)         // list why an address is suppressed
   | lift(address: address.Plain, Lift)  // lift an unsubscribe, for someone who signed up again
+  | export                              // print the list as CSV
 
 data Sync {
   rate: services.Rate = 600,  // make at most N calls a minute to the provider
@@ -89,12 +93,18 @@ fn lift(folder: Path, person: Address, signed_up_at: Moment) -> u8 {
   if state.list.suppresses(person) { 1 } else { 0 }
 }
 
+fn export(folder: Path) -> u8 {
+  io.write_stdout(sheet.of_entries(entries.of(load_existing(folder).list)))
+  0
+}
+
 fn run(options: Options) -> u8 {
   folder: Path = if options.folder is some(named) { named.path() } else { "data" }
   match options.command {
     :sync(given) => run_sync(folder, given)
     :why(text) => why(folder, address.normalize(text))
     :lift(text, given) => lift(folder, address.normalize(text), given.at.moment())
+    :export => export(folder)
   }
 }
 

@@ -144,6 +144,63 @@ test "two commands at once act as if one ran after the other" {
   })
 }
 
+// ## Exporting
+
+fn lines(texts: [Str]) -> Text { texts.map(text => "{text}\n").join("") }
+
+test "export prints what's on record, by address, type and time" {
+  with_saved_list(() => {
+    expect run_command("lift bob@example.com --at 2027-02-02T00:00:00.000001Z").exit_code == 0
+    list = read_file("data/suppressions.json")
+    expect run_command("export") == CommandResult {
+      stdout: lines([
+        "address,type,at",
+        "ann@example.com,complaint,2027-01-04T00:00:00.000Z",
+        "ann@example.com,hard_bounce,2027-01-05T00:00:00.000Z",
+        "ann@example.com,unsubscribe,2027-01-06T00:00:00.000Z",
+        "ann@example.com,soft_bounce,2027-01-01T00:00:00.000Z",
+        "ann@example.com,soft_bounce,2027-01-02T00:00:00.000Z",
+        "ann@example.com,soft_bounce,2027-01-03T00:00:00.000Z",
+        "bob@example.com,unsubscribe,2027-02-01T00:00:00.000Z",
+        "bob@example.com,sign_up,2027-02-02T00:00:00.000001Z",
+      ]),
+    }
+
+    expect read_file("data/suppressions.json") == list
+  })
+}
+
+// Saves a list in which each of these has complained.
+fn write_complainers(spellings: [Str]) {
+  var histories = json.object()
+  for spelling in spellings {
+    histories = histories.raw(spelling, `{"complained_at":"2027-01-04T00:00:00Z"}`)
+  }
+
+  write_file("data/suppressions.json", "\{\"list\":\{\"histories\":{histories.finish()}\}\}")
+}
+
+test "export prints just the plain addresses, unaltered and in the order of their bytes" {
+  with_saved_list(() => {
+    write_complainers(["é@b", "a@b+c", "dan at b", "rfc822; c@b", "a@b", "Z@b", "=1+1@b", "-a@b"])
+    sorted: [Str] = ["-a@b", "=1+1@b", "Z@b", "a@b", "a@b+c", "c@b", "é@b"]
+    rows = sorted.map(spelling => "{spelling},complaint,2027-01-04T00:00:00.000Z\n").join("")
+    expect run_command("export") == CommandResult { stdout: "address,type,at\n{rows}" }
+  })
+}
+
+test "export warns and refuses as why does" {
+  with_saved_list(() => {
+    list = each(saved_list.replace_first("\{", `{"is_behind":true,`), saved_list[..40], "\{\}")
+    write_file("data/suppressions.json", list)
+    folder = each("data", "elsewhere")
+    asked = run_command("--data {folder} why ann@example.com")
+    run = run_command("--data {folder} export")
+    expect run.stderr != "" and (run.exit_code, run.stderr) == (asked.exit_code, asked.stderr)
+    expect (run.stdout == "") == (run.exit_code == 2)
+  })
+}
+
 // ## The fake services
 
 // How the provider may take one post of a batch. A status of 0 breaks the connection.

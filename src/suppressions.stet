@@ -19,6 +19,14 @@ pub fn Suppressions.is_empty(self) -> Bool { @histories.is_empty() }
 
 pub fn Suppressions.history(self, of: Address) -> History { @histories.get(of) else History {} }
 
+// Returns those that have a history, sorted by their bytes.
+pub fn Suppressions.plain_addresses(self) -> List<Address> {
+  var subjects = @histories.keys()
+  subjects.retain(subject => address.is_plain(Str(subject)))
+  subjects.sort_by(subject => Str(subject))
+  subjects
+}
+
 pub fn Suppressions.suppresses(self, recipient: Address) -> Bool {
   claim result == history.Reason.all.any(reason => @history(recipient).has(reason))
 
