@@ -1,7 +1,7 @@
 // syncer [--data DIR] sync [--rate N] [--rebuild]
 // syncer [--data DIR] why ADDRESS
 // syncer [--data DIR] lift ADDRESS --at TIME
-// syncer [--data DIR] export
+// syncer [--data DIR] export [--suppressed]
 //
 // The rules at the end of this file are proved of every command, including any that's added.
 import cli
@@ -29,7 +29,7 @@ type Command =
   | sync(Sync)                          // pull new events, and submit the queued batches
   | why(address: address.Plain)         // list why an address is suppressed
   | lift(address: address.Plain, Lift)  // lift an unsubscribe, for someone who signed up again
-  | export                              // print the list as CSV
+  | export(Export)                      // print the list as CSV
 
 data Sync {
   rate: services.Rate = 600,  // make at most N calls a minute to the provider
@@ -38,6 +38,10 @@ data Sync {
 
 data Lift {
   at: time.Timestamp,  // when they signed up, as in 2027-03-01T09:00:00Z
+}
+
+data Export {
+  suppressed: Bool,  // print just the suppressed addresses, each with its strongest reason
 }
 
 Options is cli.Cli { folder as "--data DIR", command as "COMMAND" }
@@ -93,8 +97,15 @@ fn lift(folder: Path, person: Address, signed_up_at: Moment) -> u8 {
   if state.list.suppresses(person) { 1 } else { 0 }
 }
 
-fn export(folder: Path) -> u8 {
-  io.write_stdout(sheet.of_entries(entries.of(load_existing(folder).list)))
+fn export(folder: Path, given: Export) -> u8 {
+  list = load_existing(folder).list
+  text = if given.suppressed {
+    sheet.of_reasons(list.reasons())
+  } else {
+    sheet.of_entries(entries.of(list))
+  }
+
+  io.write_stdout(text)
   0
 }
 
@@ -104,7 +115,7 @@ fn run(options: Options) -> u8 {
     :sync(given) => run_sync(folder, given)
     :why(text) => why(folder, address.normalize(text))
     :lift(text, given) => lift(folder, address.normalize(text), given.at.moment())
-    :export => export(folder)
+    :export(given) => export(folder, given)
   }
 }
 

@@ -186,6 +186,26 @@ test "export prints just the plain addresses, unaltered and in the order of thei
     sorted: [Str] = ["-a@b", "=1+1@b", "Z@b", "a@b", "a@b+c", "c@b", "é@b"]
     rows = sorted.map(spelling => "{spelling},complaint,2027-01-04T00:00:00.000Z\n").join("")
     expect run_command("export") == CommandResult { stdout: "address,type,at\n{rows}" }
+
+    reasons = sorted.map(spelling => "{spelling},complaint\n").join("")
+    expect run_command("export --suppressed")
+      == CommandResult { stdout: "address,reason\n{reasons}" }
+  })
+}
+
+test "export --suppressed gives the strongest reason, and leaves out whoever may get mail" {
+  with_saved_list(() => {
+    write_file(
+      "data/suppressions.json",
+      saved_list.replace(`"complained_at": "2027-01-04T00:00:00Z",`, ""),
+    )
+    expect run_command(lift_command("cat@example.com")).exit_code == 0
+    expect run_command("export --suppressed").stdout
+      == lines(["address,reason", "ann@example.com,hard bounce", "bob@example.com,unsubscribe"])
+
+    expect run_command(lift_command("bob@example.com")).exit_code == 0
+    expect run_command("export --suppressed").stdout
+      == lines(["address,reason", "ann@example.com,hard bounce"])
   })
 }
 
@@ -195,7 +215,7 @@ test "export warns and refuses as why does" {
     write_file("data/suppressions.json", list)
     folder = each("data", "elsewhere")
     asked = run_command("--data {folder} why ann@example.com")
-    run = run_command("--data {folder} export")
+    run = run_command("--data {folder} {each("export", "export --suppressed")}")
     expect run.stderr != "" and (run.exit_code, run.stderr) == (asked.exit_code, asked.stderr)
     expect (run.stdout == "") == (run.exit_code == 2)
   })

@@ -1,6 +1,8 @@
 // The list's CSV files.
 import csv
+import ./address { Address }
 import ./entries { Entry, Kind }
+import ./history { Reason }
 
 const columns: List<Text> = ["address", "type", "at"]
 
@@ -26,5 +28,11 @@ pub fn of_entries(listed: [Entry]) -> Text {
     writer.write_row([Str(entry.address), type_name(entry.kind), "{entry.at}"])
   }
 
+  writer.take_text()
+}
+
+pub fn of_reasons(reasons: [(Address, Reason)]) -> Text {
+  var writer = new_writer(["address", "reason"])
+  for (subject, reason) in reasons { writer.write_row([Str(subject), reason.label]) }
   writer.take_text()
 }

@@ -33,6 +33,11 @@ pub fn Suppressions.suppresses(self, recipient: Address) -> Bool {
   @history(recipient).reason() is not none
 }
 
+// Returns each plain address that's suppressed, in order, with its strongest reason.
+pub fn Suppressions.reasons(self) -> List<(Address, history.Reason)> {
+  @plain_addresses().filter_map(subject => (subject, try @history(subject).reason()))
+}
+
 // Whether the list takes account of this event.
 pub spec fn Suppressions.includes(self, event: Event) -> Bool {
   @history(event.address).includes(event.kind, event.at)
