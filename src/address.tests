@@ -73,3 +73,10 @@ test "unwrapping leaves a plain address alone, whatever it starts or ends with" 
     }
   }
 }
+
+test "a plain address is still plain once it's normalized, so no export leaves it out" {
+  for code in 0..=0x1ffff {  // No later character has a lowercase form.
+    c = Char.of(u32(code)) else continue
+    expect is_plain("ann@a{c}") == is_plain(normalized("ann@a{c}"))
+  }
+}

@@ -1,7 +1,8 @@
-// The list as a series of entries, each one event or sign-up. That's how it's exported.
+// The list as a series of entries, each one event or sign-up. That's how it's exported and
+// imported.
 import ./address { Address }
 import ./history { EventKind, History }
-import ./suppressions { Suppressions }
+import ./suppressions { Event, Suppressions }
 
 pub type Kind = event(EventKind) | sign_up
 
@@ -17,6 +18,8 @@ fn Entry.sort_key(self) -> (Str, Int, Moment) {
   (Str(@address), rank, @at)
 }
 
+// ## Exporting
+
 // Returns all that's on record for the plain addresses, in order.
 pub fn of(list: Suppressions) -> List<Entry> {
   list.plain_addresses().flat_map(subject => of_history(subject, list.history(subject)))
@@ -30,4 +33,27 @@ fn of_history(subject: Address, known: History) -> List<Entry> {
 
   found.sort_by(entry => entry.sort_key())
   found
+}
+
+// ## Importing
+
+// How many addresses an import has moved each way.
+pub data Tally { newly_suppressed: Int, no_longer_suppressed: Int }
+
+// Records each event as if a feed had given it, and each sign-up as `lift` would.
+pub fn merge_into(edit list: Suppressions, listed: [Entry]) -> Tally {
+  earlier = copy list
+
+  // The list is saved in the order that it was filled, which mustn't depend on the order of rows.
+  for entry in listed.sorted_by(entry => entry.sort_key()) {
+    match entry.kind {
+      :event(kind) => list.merge(Event { kind, address: entry.address, at: entry.at })
+      :sign_up => list.resubscribe(entry.address, entry.at)
+    }
+  }
+
+  Tally {
+    newly_suppressed: list.count_suppressed_unlike(earlier),
+    no_longer_suppressed: earlier.count_suppressed_unlike(list),
+  }
 }

@@ -38,6 +38,11 @@ pub fn Suppressions.reasons(self) -> List<(Address, history.Reason)> {
   @plain_addresses().filter_map(subject => (subject, try @history(subject).reason()))
 }
 
+// Counts the addresses that this list suppresses and the other doesn't.
+pub fn Suppressions.count_suppressed_unlike(self, other: Suppressions) -> Int {
+  @histories.count((subject, known) => known.reason() is not none and not other.suppresses(subject))
+}
+
 // Whether the list takes account of this event.
 pub spec fn Suppressions.includes(self, event: Event) -> Bool {
   @history(event.address).includes(event.kind, event.at)
