@@ -18,6 +18,22 @@ fn Entry.sort_key(self) -> (Str, Int, Moment) {
   (Str(@address), rank, @at)
 }
 
+// Whether the list takes account of this entry.
+pub spec fn Entry.is_in(self, list: Suppressions) -> Bool {
+  known = list.history(@address)
+  match @kind {
+    :event(kind) => known.includes(kind, @at)
+    :sign_up => known.resubscribed_at is some(latest) and latest >= @at
+  }
+}
+
+// Each soft bounce counts for itself, and any other entry stands for the earlier ones of its kind.
+pub spec fn Entry.stands_for(self, other: Entry) -> Bool {
+  @address == other.address
+    and @kind == other.kind
+    and if @kind is :event(:soft_bounce) { other.at == @at } else { other.at <= @at }
+}
+
 // ## Exporting
 
 // Returns all that's on record for the plain addresses, in order.
@@ -40,8 +56,17 @@ fn of_history(subject: Address, known: History) -> List<Entry> {
 // How many addresses an import has moved each way.
 pub data Tally { newly_suppressed: Int, no_longer_suppressed: Int }
 
+// Whether the list has all that an earlier one had, all these entries, and nothing else.
+pub spec fn is_merge(list: Suppressions, earlier: Suppressions, listed: [Entry]) -> Bool {
+  every entry: Entry {
+    entry.is_in(list) == (entry.is_in(earlier) or any given in listed { given.stands_for(entry) })
+  }
+}
+
 // Records each event as if a feed had given it, and each sign-up as `lift` would.
 pub fn merge_into(edit list: Suppressions, listed: [Entry]) -> Tally {
+  claim is_merge(list, old list, listed)
+
   earlier = copy list
 
   // The list is saved in the order that it was filled, which mustn't depend on the order of rows.

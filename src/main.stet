@@ -1,6 +1,7 @@
 // syncer [--data DIR] sync [--rate N] [--rebuild]
 // syncer [--data DIR] why ADDRESS
 // syncer [--data DIR] lift ADDRESS --at TIME
+// syncer [--data DIR] import FILE
 // syncer [--data DIR] export [--suppressed]
 //
 // The rules at the end of this file are proved of every command, including any that's added.
@@ -29,6 +30,7 @@ type Command =
   | sync(Sync)                          // pull new events, and submit the queued batches
   | why(address: address.Plain)         // list why an address is suppressed
   | lift(address: address.Plain, Lift)  // lift an unsubscribe, for someone who signed up again
+  | import(file: cli.File)              // merge a CSV file of events and sign-ups into the list
   | export(Export)                      // print the list as CSV
 
 data Sync {
@@ -97,6 +99,20 @@ fn lift(folder: Path, person: Address, signed_up_at: Moment) -> u8 {
   if state.list.suppresses(person) { 1 } else { 0 }
 }
 
+fn import_file(folder: Path, file: cli.File) -> u8 {
+  rows = sheet.read(io.read(file.path()), Clock.now())
+
+  _lock = store.lock(folder)
+  var state = load_existing(folder)
+  tally = entries.merge_into(edit state.list, rows.entries)
+  store.save(folder, state)
+
+  Console.print(
+    "{file.text()}: {rows.row_count} read, {tally.newly_suppressed} newly suppressed, {tally.no_longer_suppressed} no longer suppressed"
+  )
+  0
+}
+
 fn export(folder: Path, given: Export) -> u8 {
   list = load_existing(folder).list
   text = if given.suppressed {
@@ -115,6 +131,7 @@ fn run(options: Options) -> u8 {
     :sync(given) => run_sync(folder, given)
     :why(text) => why(folder, address.normalize(text))
     :lift(text, given) => lift(folder, address.normalize(text), given.at.moment())
+    :import(file) => import_file(folder, file)
     :export(given) => export(folder, given)
   }
 }
@@ -129,6 +146,10 @@ fn main() -> u8 {
       Refusal(:no_list) => io.report(2, "syncer: the data folder has no suppression list yet")
       Refusal(:future_sign_up) => io.report(2, "syncer: --at is in the future")
       Refusal(:bad_setting(line)) => io.report(2, "syncer: {line}")
+      sheet.BadSheet(e) => {
+        for fault in e.faults { Log.line("syncer: line {fault.line}: {fault.problem}") }
+        io.report(2, "syncer: nothing was imported")
+      }
       store.DamagedList(e) => io.report(2, "syncer: suppressions.json is damaged: {e.reason}")
       marks.DamagedMark(e) => io.report(2, "syncer: {e}")
       io.Error(e) => io.report(2, "syncer: {e}")
@@ -219,17 +240,37 @@ claim before store.save(_, saved) {
   last store.load returned loaded and saved.list.keeps(store.or_empty(loaded).list)
 }
 
-// It has no other events than those and the ones that were pulled.
+// It has no other events than those and the ones that were pulled, unless a file was imported. Then
+// it has just what was loaded and all of that file's entries.
 claim before store.save(_, saved) {
-  last store.load returned loaded and sync.adds_only_pulled(saved.list, store.or_empty(loaded).list)
+  last store.load returned loaded
+    and if sheet.read never called {
+      sync.adds_only_pulled(saved.list, store.or_empty(loaded).list)
+    } else {
+      last sheet.read returned rows
+        and entries.is_merge(saved.list, store.or_empty(loaded).list, rows.entries)
+    }
 }
 
-// A saved sign-up is the one that was loaded, or the one that `lift` was given, if that's later.
+// That's the file that the command line named for an import.
+claim before sheet.read(contents, _) {
+  last io.read(path, _) returned seen
+    and seen == contents
+    and any cli.read<Options>(_, _, _, _, _) returned options {
+      options.command is :import(file) and path == file.path()
+    }
+}
+
+// A saved sign-up is the one that was loaded, or one that `lift` or `import` was given, if that's
+// later.
 claim before store.save(_, saved) {
   last store.load returned loaded and every person: Address {
     was = store.or_empty(loaded).list.history(person).resubscribed_at
     now = saved.list.history(person).resubscribed_at
-    now == was or (now is some(at) and at >= (was else at) and was_asked_to_lift(person, at))
+    now == was
+      or (now is some(at)
+        and at >= (was else at)
+        and (was_asked_to_lift(person, at) or was_imported(person, at)))
   }
 }
 
@@ -241,6 +282,13 @@ spec fn was_asked_to_lift(person: Address, at: Moment) -> Bool {
         and Str(person) == address.normalized(text)
         and at == given.at.moment()
     }
+}
+
+// Whether the imported file has this sign-up, which isn't in the future.
+spec fn was_imported(person: Address, at: Moment) -> Bool {
+  (any Clock.now() returned now { at <= now })
+    and last sheet.read returned rows
+    and rows.entries.has(entries.Entry { address: person, kind: :sign_up, at })
 }
 
 // Once a batch may have been sent, a missing list stops every call and every save, until the

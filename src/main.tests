@@ -221,6 +221,65 @@ test "export warns and refuses as why does" {
   })
 }
 
+// ## Importing
+
+// Writes a file with these rows below its header.
+fn write_sheet(name: Str, rows: [Str]) { write_file(name, "address,type,at\n{lines(rows)}") }
+
+const bob_returns: [Str] = [
+  "bob@Example.com,sign_up,2027-02-02T00:00:00Z",
+  "ann@example.com,sign_up,2027-02-02T00:00:00Z",
+  "\"cat@example.com, dan@example.com\",unsubscribe,2027-02-03T00:00:00Z",
+]
+
+test "import merges a file, and says who is suppressed because of it and who no longer is" {
+  with_saved_list(() => {
+    write_sheet("./by letter.csv", bob_returns)
+    summary = "./by letter.csv: 3 read, 2 newly suppressed, 1 no longer suppressed\n"
+    expect run_command("import './by letter.csv'") == CommandResult { stdout: summary }
+    expect run_command("export --suppressed").stdout == lines([
+      "address,reason",
+      "ann@example.com,complaint",
+      "cat@example.com,unsubscribe",
+      "dan@example.com,unsubscribe",
+    ])
+  })
+}
+
+test "a file with bad rows has them all named, and none of it is imported" {
+  with_saved_list(() => {
+    write_sheet("bad.csv", [
+      "cat@example.com,complaint,today",
+      bob_returns[0],
+      "bob@example.com,sign_up,2027-03-02T00:00:00Z",
+    ])
+    stderr = lines([
+      "syncer: line 2: the time must be like 2027-03-01T09:00:00Z",
+      "syncer: line 4: the sign-up's time is in the future",
+      "syncer: nothing was imported",
+    ])
+    expect run_command("import bad.csv") == CommandResult { exit_code: 2, stderr }
+    expect run_command("import absent.csv") == refused(`"absent.csv": no such file or folder`)
+    expect read_file("data/suppressions.json") == saved_list
+  })
+}
+
+test "whatever fails, an import is saved whole or not at all" {
+  with_saved_list(() => {
+    write_sheet("in.csv", bob_returns)
+    check_all_or_nothing("import in.csv", reads: ["export"])
+  })
+}
+
+test "an import and another command at once act as if one ran after the other" {
+  with_saved_list(() => {
+    write_sheet("in.csv", bob_returns)
+    write_sheet("other.csv", ["cat@example.com,complaint,2027-02-01T00:00:00Z"])
+    second = each("import other.csv", lift_command("cat@example.com"), "export")
+    check_concurrent("import in.csv", second, reads: ["export"])
+  })
+}
+
 // ## The fake services
 
 // How the provider may take one post of a batch. A status of 0 breaks the connection.
@@ -466,6 +525,27 @@ test "why and lift warn after a feed has failed, until a sync has read both" {
     expect run_command("sync").exit_code == 0
     complained = "ann@example.com is suppressed:\n  complaint, last at 2027-02-01T00:00:00.000Z\n"
     expect run_command("why ann@example.com") == CommandResult { stdout: complained }
+  })
+}
+
+test "an import leaves the feeds' positions and the warning as they were" {
+  with_services(() => {
+    report("provider", "complaint", "ann@example.com")
+    expect run_command("sync").exit_code == 0
+    is_down = each(true, false)
+    if is_down { set_peer("preferences", :status(401)) }
+    expect run_command("sync").exit_code == if is_down { 3 } else { 0 }
+
+    write_sheet("in.csv", bob_returns)
+    since = checkpoint()
+    for command in ["import in.csv", "export", "export --suppressed"] {
+      run = run_command(command)
+      expect run.exit_code == 0 and run.stderr == if is_down { may_be_behind } else { "" }
+    }
+
+    expect since.outgoing_calls("").is_empty()
+    set_peer("preferences", :ok)
+    expect feed_requests("sync") == ["provider /events?after=1", "preferences /events?after=0"]
   })
 }
 

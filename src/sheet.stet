@@ -83,6 +83,10 @@ pub data BadSheet { faults: List<Fault> }
 
 // Fails with every bad row, as far as a bad header or broken CSV.
 pub fn read(contents: [u8], now: Moment) -> Sheet {
+  claim if succeeds {
+    every entry in result.entries { entry.kind is not :sign_up or entry.at <= now }
+  }
+
   var layout: Layout? = none, sheet = Sheet { row_count: 0, entries: [] }, faults = List<Fault>()
   each_row(contents, (line, cells) => {
     some(known) = layout else {
