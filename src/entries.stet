@@ -56,6 +56,12 @@ fn of_history(subject: Address, known: History) -> List<Entry> {
 // How many addresses an import has moved each way.
 pub data Tally { newly_suppressed: Int, no_longer_suppressed: Int }
 
+pub Tally is Shown {
+  fn text(self) -> Text {
+    "{@newly_suppressed} newly suppressed, {@no_longer_suppressed} no longer suppressed"
+  }
+}
+
 // Whether the list has all that an earlier one had, all these entries, and nothing else.
 pub spec fn is_merge(list: Suppressions, earlier: Suppressions, listed: [Entry]) -> Bool {
   every entry: Entry {

@@ -1,7 +1,7 @@
 // syncer [--data DIR] sync [--rate N] [--rebuild]
 // syncer [--data DIR] why ADDRESS
 // syncer [--data DIR] lift ADDRESS --at TIME
-// syncer [--data DIR] import FILE
+// syncer [--data DIR] import FILE [--new]
 // syncer [--data DIR] export [--suppressed]
 //
 // The rules at the end of this file are proved of every command, including any that's added.
@@ -30,7 +30,7 @@ type Command =
   | sync(Sync)                          // pull new events, and submit the queued batches
   | why(address: address.Plain)         // list why an address is suppressed
   | lift(address: address.Plain, Lift)  // lift an unsubscribe, for someone who signed up again
-  | import(file: cli.File)              // merge a CSV file of events and sign-ups into the list
+  | import(file: cli.File, Import)      // merge a CSV file of events and sign-ups into the list
   | export(Export)                      // print the list as CSV
 
 data Sync {
@@ -42,6 +42,10 @@ data Lift {
   at: time.Timestamp,  // when they signed up, as in 2027-03-01T09:00:00Z
 }
 
+data Import {
+  new: Bool,  // start the list if the folder has none, even if batches have been sent
+}
+
 data Export {
   suppressed: Bool,  // print just the suppressed addresses, each with its strongest reason
 }
@@ -50,7 +54,7 @@ Options is cli.Cli { folder as "--data DIR", command as "COMMAND" }
 Sync is cli.Cli { rate as "--rate N" }
 Lift is cli.Cli { at as "--at TIME" }
 
-type Refusal = no_list | future_sign_up | bad_setting(LogLine)
+type Refusal = no_list | no_list_for_import | future_sign_up | bad_setting(LogLine)
 
 // Exits with 1 if a batch stays in the queue.
 fn run_sync(folder: Path, given: Sync) -> u8 {
@@ -65,11 +69,16 @@ fn run_sync(folder: Path, given: Sync) -> u8 {
 // a feed that couldn't be read.
 fn load_existing(folder: Path) -> store.State {
   state = store.load(folder) else fail Refusal.no_list
-  if state.is_behind {
-    Log.line("syncer: the list may be behind, since the last sync couldn't read a feed")
-  }
-
+  warn_if_behind(state)
   state
+}
+
+fn warn_if_behind(state: store.State) {
+  if state.is_behind {
+    Log.line(
+      "syncer: the list may be behind, since the last sync couldn't read a feed, or it's new"
+    )
+  }
 }
 
 fn why(folder: Path, subject: Address) -> u8 {
@@ -99,17 +108,23 @@ fn lift(folder: Path, person: Address, signed_up_at: Moment) -> u8 {
   if state.list.suppresses(person) { 1 } else { 0 }
 }
 
-fn import_file(folder: Path, file: cli.File) -> u8 {
+fn import_file(folder: Path, file: cli.File, given: Import) -> u8 {
   rows = sheet.read(io.read(file.path()), Clock.now())
 
-  _lock = store.lock(folder)
-  var state = load_existing(folder)
+  if given.new { store.create_folder(folder) }
+  _lock = store.lock(folder) catch io.Error { reason: :missing, .. } {
+    fail Refusal.no_list_for_import
+  }
+
+  saved = store.load(folder)
+  if saved is none and not given.new { fail Refusal.no_list_for_import }
+
+  var state = saved else store.State { is_behind: true }
+  warn_if_behind(state)
   tally = entries.merge_into(edit state.list, rows.entries)
   store.save(folder, state)
 
-  Console.print(
-    "{file.text()}: {rows.row_count} read, {tally.newly_suppressed} newly suppressed, {tally.no_longer_suppressed} no longer suppressed"
-  )
+  Console.print("{file.text()}: {rows.row_count} read, {tally}")
   0
 }
 
@@ -131,10 +146,12 @@ fn run(options: Options) -> u8 {
     :sync(given) => run_sync(folder, given)
     :why(text) => why(folder, address.normalize(text))
     :lift(text, given) => lift(folder, address.normalize(text), given.at.moment())
-    :import(file) => import_file(folder, file)
+    :import(file, given) => import_file(folder, file, given)
     :export(given) => export(folder, given)
   }
 }
+
+const ways_to_recover: LogLine = "restore it, or use import --new or sync --rebuild"
 
 fn main() -> u8 {
   // A sync that holds a batch, or fails partway, never looks like a success.
@@ -144,6 +161,8 @@ fn main() -> u8 {
   run(options) catch failure {
     match failure {
       Refusal(:no_list) => io.report(2, "syncer: the data folder has no suppression list yet")
+      Refusal(:no_list_for_import) =>
+        io.report(2, "syncer: the data folder has no suppression list, so use --new to start one")
       Refusal(:future_sign_up) => io.report(2, "syncer: --at is in the future")
       Refusal(:bad_setting(line)) => io.report(2, "syncer: {line}")
       sheet.BadSheet(e) => {
@@ -155,7 +174,7 @@ fn main() -> u8 {
       io.Error(e) => io.report(2, "syncer: {e}")
       sync.LostList(_) => io.report(
         2,
-        "syncer: the list is missing though batches were sent, so restore it or use sync --rebuild",
+        "syncer: the list is missing though batches may have been sent, so {ways_to_recover}",
       )
       sync.FeedFailure(e) => io.report(3, "syncer: {e}")
     }
@@ -223,11 +242,11 @@ claim before store.save(_, saved) {
 }
 
 // A list that's saved is marked as behind unless both feeds have just been read to their ends.
-// A command that reads no feed leaves the mark as it was.
+// A command that reads no feed leaves the mark as it was, and marks a list that it starts.
 claim before store.save(_, saved) {
   last store.load returned loaded
     and if feed.fetch_page never called {
-      saved.is_behind == store.or_empty(loaded).is_behind
+      saved.is_behind == (loaded is none or store.or_empty(loaded).is_behind)
     } else {
       saved.is_behind or sync.has_read_both_feeds()
     }
@@ -257,7 +276,7 @@ claim before sheet.read(contents, _) {
   last io.read(path, _) returned seen
     and seen == contents
     and any cli.read<Options>(_, _, _, _, _) returned options {
-      options.command is :import(file) and path == file.path()
+      options.command is :import(file, _) and path == file.path()
     }
 }
 
@@ -300,7 +319,8 @@ spec fn has_list_or_may_start_one() -> Bool {
   (last store.load returned loaded and loaded is not none)
     or last queue.may_have_sent_any returned false
     or any cli.read<Options>(_, _, _, _, _) returned options {
-      options.command is :sync(given) and given.rebuild
+      (options.command is :sync(given) and given.rebuild)
+        or (options.command is :import(_, asked) and asked.new)
     }
 }
 
@@ -401,6 +421,7 @@ claim never uses files except [
   files.read,
   marks.save,
   marks.remove,
+  store.create_folder,
   store.lock,
   store.save,
   queue.create,

@@ -264,10 +264,44 @@ test "a file with bad rows has them all named, and none of it is imported" {
   })
 }
 
+test "import starts a list only with --new, and that list may be behind" {
+  with_saved_list(() => {
+    write_sheet("in.csv", [])
+    if each(true, false) { write_file("else/where/sent/1.json", "") }
+    expect run_command("--data else/where import in.csv")
+      == refused("the data folder has no suppression list, so use --new to start one")
+    expect read_file("else/where/suppressions.json") is none
+
+    stdout = "in.csv: 0 read, 0 newly suppressed, 0 no longer suppressed\n"
+    expect run_command("--data else/where import --new in.csv")
+      == CommandResult { stdout, stderr: may_be_behind }
+    expect run_command("--data else/where export")
+      == CommandResult { stdout: "address,type,at\n", stderr: may_be_behind }
+  })
+}
+
+test "--new makes no difference to a list that's there, even a damaged one" {
+  with_saved_list(() => {
+    write_sheet("in.csv", bob_returns)
+    (list, exit_code) = each((saved_list, 0), (saved_list[..40], 2), ("", 2), ("\{\}", 2))
+    write_file("data/suppressions.json", list)
+    run = run_command("import in.csv")
+    after = read_file("data/suppressions.json")
+    expect run.exit_code == exit_code and (after == list) == (exit_code == 2)
+
+    write_file("data/suppressions.json", list)
+    expect run_command("import --new in.csv") == run
+      and read_file("data/suppressions.json") == after
+  })
+}
+
 test "whatever fails, an import is saved whole or not at all" {
   with_saved_list(() => {
     write_sheet("in.csv", bob_returns)
-    check_all_or_nothing("import in.csv", reads: ["export"])
+    (folder, option) = each(("data", ""), ("fresh", "--new"))
+    check_all_or_nothing("--data {folder} import {option} in.csv", reads: [
+      "--data {folder} export",
+    ])
   })
 }
 
@@ -277,6 +311,15 @@ test "an import and another command at once act as if one ran after the other" {
     write_sheet("other.csv", ["cat@example.com,complaint,2027-02-01T00:00:00Z"])
     second = each("import other.csv", lift_command("cat@example.com"), "export")
     check_concurrent("import in.csv", second, reads: ["export"])
+  })
+}
+
+test "two imports that would each start the list lose nothing" {
+  with_saved_list(() => {
+    write_sheet("in.csv", bob_returns)
+    write_sheet("other.csv", ["cat@example.com,complaint,2027-02-01T00:00:00Z"])
+    start = "--data fresh import --new"
+    check_concurrent("{start} in.csv", "{start} other.csv", reads: ["--data fresh export"])
   })
 }
 
@@ -507,7 +550,8 @@ test "what was pulled before a feed failed is kept" {
   })
 }
 
-const may_be_behind = "syncer: the list may be behind, since the last sync couldn't read a feed\n"
+const may_be_behind =
+  "syncer: the list may be behind, since the last sync couldn't read a feed, or it's new\n"
 
 test "why and lift warn after a feed has failed, until a sync has read both" {
   with_services(() => {
@@ -714,8 +758,8 @@ test "a file that has lost its list isn't taken for an empty list" {
   })
 }
 
-const list_is_lost =
-  "syncer: the list is missing though batches were sent, so restore it or use sync --rebuild\n"
+const list_is_lost = "syncer: the list is missing though batches may have been sent, "
+  + "so restore it, or use import --new or sync --rebuild\n"
 
 test "a list that goes missing after a batch was sent isn't started again unasked" {
   with_services(() => {
@@ -736,6 +780,41 @@ test "a list that goes missing after a batch was sent isn't started again unaske
 
     expect run_command("sync --rebuild").exit_code == 0
     expect Peers.sent["2.json"] == ["ann@example.com"]
+  })
+}
+
+test "a lost list is restored from an export, and then catches up with the feeds" {
+  with_services(() => {
+    everyone: List<Text> = [
+      "ann@example.com", "bob@example.com", "cat@example.com", "dan@example.com",
+    ]
+    report("provider", "complaint", "ann@example.com")
+    left = json.object().put("type", "unsubscribe").put("address", "bob@example.com")
+    Peers.feeds["preferences"] = [left.put("at", "2026-03-01T00:00:00Z").finish()]
+    enqueue("1.json", ["cat@example.com"])
+    expect run_command("sync").exit_code == 0
+    expect run_command("lift bob@example.com --at 2026-03-02T00:00:00Z").exit_code == 0
+    write_file("backup.csv", run_command("export").stdout)
+
+    for path in ["data/suppressions.json", "data/sent/1.json"] { remove_file(path) }
+    Peers.feeds["provider"] = []
+    since = checkpoint()
+    expect run_command("sync") == CommandResult { exit_code: 2, stderr: list_is_lost }
+    stdout = "backup.csv: 3 read, 1 newly suppressed, 0 no longer suppressed\n"
+    expect run_command("import --new backup.csv") == CommandResult { stdout, stderr: may_be_behind }
+    expect since.outgoing_calls("").is_empty()
+
+    enqueue("2.json", everyone)
+    expect feed_requests("sync") == ["provider /events", "preferences /events"]
+    expect Peers.sent["2.json"] == everyone[1..]
+
+    write_sheet("letter.csv", ["dan@example.com,unsubscribe,2027-02-01T00:00:00Z"])
+    expect run_command("import letter.csv").exit_code == 0
+    expect run_command("why dan@example.com").stderr == ""
+
+    enqueue("3.json", everyone)
+    expect feed_requests("sync") == ["provider /events?after=0", "preferences /events?after=1"]
+    expect Peers.sent["3.json"] == ["bob@example.com", "cat@example.com"]
   })
 }
 

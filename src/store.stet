@@ -11,7 +11,7 @@ pub data State {
   provider_url_hash: UrlHash = "",
   preferences_url_hash: UrlHash = "",
   list: Suppressions = Suppressions.new(),
-  is_behind: Bool = false,  // a sync failed to read a feed, and none has read both since
+  is_behind: Bool = false,  // a feed failed or an import began it, and no sync has read both since
 }
 
 pub State is Json { is_saved = true }
@@ -38,6 +38,8 @@ pub fn State.set_position(edit self, source: Source, take position: Position) {
 pub spec fn or_empty(loaded: State?) -> State { loaded else State {} }
 
 pub data DamagedList { reason: json.Error }
+
+pub fn create_folder(folder: Path) { io.make_folders(folder) }
 
 // Keeps out every other run that would change the folder, until the result is dropped.
 pub fn lock(folder: Path) -> io.Lock { io.lock("{folder}/") }
