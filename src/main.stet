@@ -1,7 +1,7 @@
 // syncer [--data DIR] sync [--rate N] [--rebuild]
 // syncer [--data DIR] why ADDRESS
 // syncer [--data DIR] lift ADDRESS --at TIME
-// syncer [--data DIR] import FILE [--new]
+// syncer [--data DIR] import FILE [--new] [--dry-run]
 // syncer [--data DIR] export [--suppressed]
 //
 // The rules at the end of this file are proved of every command, including any that's added.
@@ -43,7 +43,8 @@ data Lift {
 }
 
 data Import {
-  new: Bool,  // start the list if the folder has none, even if batches have been sent
+  new: Bool,      // start the list if the folder has none, even if batches have been sent
+  dry_run: Bool,  // say what the import would do, and change nothing
 }
 
 data Export {
@@ -109,11 +110,20 @@ fn lift(folder: Path, person: Address, signed_up_at: Moment) -> u8 {
 }
 
 fn import_file(folder: Path, file: cli.File, given: Import) -> u8 {
+  claim if given.dry_run { store.create_folder never called and store.save never called }
+  claim never uses files except [files.read, store.create_folder, store.lock, store.save]
+
+  // The list is saved in one piece, and always before an import is reported as done.
+  claim store.save.calls.size <= 1
+  claim if succeeds and not given.dry_run { store.save returned _ }
+
   rows = sheet.read(io.read(file.path()), Clock.now())
 
-  if given.new { store.create_folder(folder) }
-  _lock = store.lock(folder) catch io.Error { reason: :missing, .. } {
-    fail Refusal.no_list_for_import
+  if given.new and not given.dry_run { store.create_folder(folder) }
+  _lock: io.Lock? = store.lock(folder) catch io.Error { reason: :missing, .. } {
+    // Only a dry run of --new can go on without a folder.
+    if not (given.new and given.dry_run) { fail Refusal.no_list_for_import }
+    none
   }
 
   saved = store.load(folder)
@@ -122,7 +132,7 @@ fn import_file(folder: Path, file: cli.File, given: Import) -> u8 {
   var state = saved else store.State { is_behind: true }
   warn_if_behind(state)
   tally = entries.merge_into(edit state.list, rows.entries)
-  store.save(folder, state)
+  if not given.dry_run { store.save(folder, state) }
 
   Console.print("{file.text()}: {rows.row_count} read, {tally}")
   0

@@ -295,6 +295,20 @@ test "--new makes no difference to a list that's there, even a damaged one" {
   })
 }
 
+test "a dry run ends just as the import would, and saves nothing" {
+  with_saved_list(() => {
+    write_sheet("in.csv", if each(true, false) { bob_returns } else { ["bob@example.com,,"] })
+    write_file("unlisted/notes.txt", "")
+    folder = each("data", "unlisted", "else/where")
+    command = "--data {folder} import in.csv {each("", "--new")}"
+    list = read_file("{folder}/suppressions.json")
+
+    dry = run_command("{command} --dry-run")
+    expect read_file("{folder}/suppressions.json") == list
+    expect run_command(command) == dry
+  })
+}
+
 test "whatever fails, an import is saved whole or not at all" {
   with_saved_list(() => {
     write_sheet("in.csv", bob_returns)
@@ -321,6 +335,76 @@ test "two imports that would each start the list lose nothing" {
     start = "--data fresh import --new"
     check_concurrent("{start} in.csv", "{start} other.csv", reads: ["--data fresh export"])
   })
+}
+
+const old_rows: [Str] = [
+  "\u{feff}type,note,address,at",
+  "unsubscribe,,ann@Example.COM,2026-03-01T09:00:00Z",
+  `complaint,"said ""spam"", twice","Bob <bob@example.com>, dan@example.com",2026-04-01T12:00:00+02:00`,
+  "unsubscribe,,bob@example.com,2026-05-01T00:00:00Z",
+  "sign_up,,cat@example.com,2026-06-02T00:00:00Z",
+  "unsubscribe,,cat@example.com,2026-06-01T00:00:00Z",
+  "",
+  "soft_bounce,,eve@example.com,2026-07-20T00:00:00Z",
+  "soft_bounce,,eve@example.com,2026-07-01T00:00:00Z",
+  "soft_bounce,,eve@example.com,2026-07-01T02:00:00+02:00",
+  "unsubscribe,by letter,Zed@example.com,2026-02-01T00:00:00Z",
+  "unsubscribe,,ann@example.com,2026-01-01T00:00:00Z",
+]
+
+test "an operator starts a list from old records, adds to it and exports it" {
+  scenarios.run(main, autostart: false, () => {
+    write_file("old.csv", lines(old_rows).replace("\n", "\r\n"))
+    write_sheet("bad.csv", [
+      "fay@example.com,complaint,2026-08-01T00:00:00Z",
+      "gus@example.com,delivered,2026-08-01T00:00:00Z",
+      "",
+      "ann@example.com,sign_up,2099-01-01T00:00:00Z",
+    ])
+    write_sheet("more.csv", [
+      "ann@example.com,sign_up,2026-03-01T09:00:01Z",
+      "bob@example.com,sign_up,2026-09-01T00:00:00Z",
+      "Zed@example.com,sign_up,2026-02-01T00:00:00Z",
+      "eve@example.com,soft_bounce,2026-07-31T00:00:00Z",
+    ])
+
+    unasked = run_command("import old.csv")
+    expect unasked.exit_code == 2 and unasked.stdout == "" and unasked.stderr.contains("--new")
+    expect run_command("import --new old.csv")
+      == warned(["old.csv: 10 read, 4 newly suppressed, 0 no longer suppressed"])
+
+    bad = run_command("import bad.csv")
+    expect bad.exit_code == 2 and bad.stdout == ""
+    expect bad.stderr.contains("line 3") and bad.stderr.contains("line 5")
+
+    more = warned(["more.csv: 4 read, 1 newly suppressed, 1 no longer suppressed"])
+    expect run_command("import --dry-run more.csv") == more
+    expect run_command("export") == warned([
+      "address,type,at",
+      "Zed@example.com,unsubscribe,2026-02-01T00:00:00.000Z",
+      "ann@example.com,unsubscribe,2026-03-01T09:00:00.000Z",
+      "bob@example.com,complaint,2026-04-01T10:00:00.000Z",
+      "bob@example.com,unsubscribe,2026-05-01T00:00:00.000Z",
+      "cat@example.com,unsubscribe,2026-06-01T00:00:00.000Z",
+      "cat@example.com,sign_up,2026-06-02T00:00:00.000Z",
+      "dan@example.com,complaint,2026-04-01T10:00:00.000Z",
+      "eve@example.com,soft_bounce,2026-07-01T00:00:00.000Z",
+      "eve@example.com,soft_bounce,2026-07-20T00:00:00.000Z",
+    ])
+
+    expect run_command("import --new more.csv") == more
+    expect run_command("export --suppressed") == warned([
+      "address,reason",
+      "Zed@example.com,unsubscribe",
+      "bob@example.com,complaint",
+      "dan@example.com,complaint",
+      "eve@example.com,repeated soft bounces",
+    ])
+  })
+}
+
+fn warned(printed: [Str]) -> CommandResult {
+  CommandResult { stdout: lines(printed), stderr: may_be_behind }
 }
 
 // ## The fake services
@@ -1221,6 +1305,19 @@ test "a batch that's removed while it's being sent is recorded, and doesn't stop
     summary = "1.json: 1 submitted, 0 suppressed\n2.json: 1 submitted, 0 suppressed\n"
     expect sync_during(() => remove_file("data/queue/1.json")) == CommandResult { stdout: summary }
     expect read_file("data/sent/1.json") == batch_json(["cat@example.com"])
+  })
+}
+
+test "an import waits for a running sync, even in a dry run" {
+  with_services(() => {
+    write_sheet("in.csv", ["gone@example.com,unsubscribe,2027-02-01T00:00:00Z"])
+    for name in ["1.json", "2.json"] { enqueue(name, ["gone@example.com"]) }
+    command = each("import in.csv", "import --dry-run in.csv")
+
+    // The sync pulls the first batch's bounce only after the import has begun.
+    stdout = "in.csv: 1 read, 0 newly suppressed, 0 no longer suppressed\n"
+    run = sync_during(() => { expect run_command(command) == CommandResult { stdout } })
+    expect run.exit_code == 0
   })
 }
 
