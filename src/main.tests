@@ -1364,6 +1364,9 @@ type Action =
   | bounce_softly(Feed, Person, Day)
   | leave(Feed, Person, Day)
   | sign_up(Person, Day)
+  | leave_by_letter(Person, Day)
+  | sign_up_by_letter(Person, Day)
+  | restore_from_export
   | send
   | sync_while_down(Feed)
   | lose_power
@@ -1379,8 +1382,11 @@ fn may_get_mail(person: Person, past: [Action]) -> Bool {
     match action {
       :complain(_, who) | :bounce_hard(_, who) if who == person => return false
       :bounce_softly(_, who, day) if who == person => { soft_bounce_days.add(day) }
-      :leave(_, who, day) if who == person => {
-        has_returned = past.any(other => other is :sign_up(back, at) and back == who and at > day)
+      :leave(_, who, day) | :leave_by_letter(who, day) if who == person => {
+        has_returned = past.any(other => {
+          other is :sign_up(back, at) | :sign_up_by_letter(back, at) and back == who and at > day
+        })
+
         if not has_returned { return false }
       }
       else => {}
@@ -1390,10 +1396,12 @@ fn may_get_mail(person: Person, past: [Action]) -> Bool {
   soft_bounce_days.size < 3
 }
 
-// What `why` and `lift` should print on standard error.
+// What `why`, `lift` and `import` should print on standard error.
 fn warning_after(past: [Action]) -> Text {
-  last_sync = past.last_where(action => action is :send | :move(_) | :sync_while_down(_))
-  if last_sync is some(:sync_while_down(_)) { may_be_behind } else { "" }
+  latest = past.last_where(
+    action => action is :send | :move(_) | :sync_while_down(_) | :restore_from_export
+  )
+  if latest is some(:sync_while_down(_) | :restore_from_export) { may_be_behind } else { "" }
 }
 
 // A feed that has moved differs only in its URL's query, which is the easiest change to miss.
@@ -1402,6 +1410,12 @@ fn sync_after(past: [Action]) -> CommandResult {
   preferences =
     "{peer_address("preferences")}?site={past.count(action => action is :move(:preferences))}"
   run_command("PROVIDER_URL={provider} PREFERENCES_URL={preferences} sync")
+}
+
+fn import_row(address_and_type: Str, day: Day, past: [Action]) {
+  write_sheet("letter.csv", ["{address_and_type},2027-02-0{day}T00:00:00Z"])
+  run = run_command("import letter.csv")
+  expect run.exit_code == 0 and run.stderr == warning_after(past)
 }
 
 fn perform(action: Action, past: [Action]) {
@@ -1414,6 +1428,15 @@ fn perform(action: Action, past: [Action]) {
     :sign_up(who, day) => {
       run = run_command("lift {who.name}@example.com --at 2027-02-0{day}T00:00:00Z")
       expect run.stderr == warning_after(past)
+    }
+    :leave_by_letter(who, day) => import_row("<{who.name}@Example.com>,unsubscribe", day, past)
+    :sign_up_by_letter(who, day) => import_row("{who.name}@Example.com,sign_up", day, past)
+    :restore_from_export => {
+      backup = run_command("export").stdout
+      write_file("backup.csv", backup)
+      remove_file("data/suppressions.json")
+      expect run_command("import --new backup.csv").exit_code == 0
+      expect run_command("export").stdout == backup
     }
     :send => {
       name = "{past.size}.json"
