@@ -1,7 +1,7 @@
 // The list as a series of entries, each one event or sign-up. That's how it's exported and
 // imported.
 import ./address { Address }
-import ./history { EventKind, History }
+import ./history { EventKind, History, Reason }
 import ./suppressions { Event, Suppressions }
 
 pub type Kind = event(EventKind) | sign_up
@@ -19,8 +19,9 @@ fn Entry.sort_key(self) -> (Str, Int, Moment) {
 }
 
 // Whether the list takes account of this entry.
-pub spec fn Entry.is_in(self, list: Suppressions) -> Bool {
-  known = list.history(@address)
+pub spec fn Entry.is_in(self, list: Suppressions) -> Bool { @is_in_history(list.history(@address)) }
+
+spec fn Entry.is_in_history(self, known: History) -> Bool {
   match @kind {
     :event(kind) => known.includes(kind, @at)
     :sign_up => known.resubscribed_at is some(latest) and latest >= @at
@@ -34,14 +35,26 @@ pub spec fn Entry.stands_for(self, other: Entry) -> Bool {
     and if @kind is :event(:soft_bounce) { other.at == @at } else { other.at <= @at }
 }
 
+spec fn Entry.is_among(self, listed: [Entry]) -> Bool {
+  any given in listed { given.stands_for(self) }
+}
+
 // ## Exporting
 
 // Returns all that's on record for the plain addresses, in order.
 pub fn of(list: Suppressions) -> List<Entry> {
+  claim every entry: Entry {
+    entry.is_among(result) == (address.is_plain(Str(entry.address)) and entry.is_in(list))
+  }
+
   list.plain_addresses().flat_map(subject => of_history(subject, list.history(subject)))
 }
 
 fn of_history(subject: Address, known: History) -> List<Entry> {
+  claim every entry: Entry {
+    entry.is_among(result) == (entry.address == subject and entry.is_in_history(known))
+  }
+
   var found = known.events().map(((kind, at)) => Entry { address: subject, kind: :event(kind), at })
   if known.resubscribed_at is some(at) {
     found.push(Entry { address: subject, kind: :sign_up, at })
@@ -65,26 +78,144 @@ pub Tally is Shown {
 // Whether the list has all that an earlier one had, all these entries, and nothing else.
 pub spec fn is_merge(list: Suppressions, earlier: Suppressions, listed: [Entry]) -> Bool {
   every entry: Entry {
-    entry.is_in(list) == (entry.is_in(earlier) or any given in listed { given.stands_for(entry) })
+    entry.is_in(list) == (entry.is_in(earlier) or entry.is_among(listed))
   }
 }
 
-// Records each event as if a feed had given it, and each sign-up as `lift` would.
+// Whether each sign-up on record is the earlier list's, or else a later one from these entries.
+spec fn only_adds_sign_ups(list: Suppressions, earlier: Suppressions, listed: [Entry]) -> Bool {
+  every person: Address {
+    (now, was) = (list.history(person).resubscribed_at, earlier.history(person).resubscribed_at)
+    now == was
+      or (now is some(at)
+        and at >= (was else at)
+        and listed.has(Entry { address: person, kind: :sign_up, at }))
+  }
+}
+
+// Whether every reason still applies, except an unsubscribe from before one of these sign-ups.
+spec fn only_lifts_unsubscribes(
+  list: Suppressions,
+  earlier: Suppressions,
+  listed: [Entry],
+) -> Bool {
+  every person: Address {
+    every reason: Reason {
+      was = earlier.history(person)
+      if was.has(reason) and not list.history(person).has(reason) {
+        reason is :unsubscribe and was.unsubscribed_at is some(left) and any entry in listed {
+          entry.kind is :sign_up and entry.address == person and entry.at > left
+        }
+      }
+    }
+  }
+}
+
 pub fn merge_into(edit list: Suppressions, listed: [Entry]) -> Tally {
-  claim is_merge(list, old list, listed)
+  claim is_merge(list, old list, listed) and list.keeps(old list)
+  claim only_adds_sign_ups(list, old list, listed)
+  claim only_lifts_unsubscribes(list, old list, listed)
 
   earlier = copy list
 
   // The list is saved in the order that it was filled, which mustn't depend on the order of rows.
-  for entry in listed.sorted_by(entry => entry.sort_key()) {
-    match entry.kind {
-      :event(kind) => list.merge(Event { kind, address: entry.address, at: entry.at })
-      :sign_up => list.resubscribe(entry.address, entry.at)
-    }
-  }
+  record_all(edit list, listed.sorted_by(entry => entry.sort_key()))
 
   Tally {
     newly_suppressed: list.count_suppressed_unlike(earlier),
     no_longer_suppressed: earlier.count_suppressed_unlike(list),
+  }
+}
+
+fn record_all(edit list: Suppressions, listed: [Entry]) {
+  claim is_merge(list, old list, listed) and list.keeps(old list)
+  claim only_adds_sign_ups(list, old list, listed)
+  claim only_lifts_unsubscribes(list, old list, listed)
+
+  for index, entry in listed {
+    invariant is_merge(list, old list, listed[..index]) and list.keeps(old list)
+    invariant only_adds_sign_ups(list, old list, listed[..index])
+    invariant every person: Address {
+      (now, was) = (list.history(person), (old list).history(person))
+      (if was.unsubscribed_at is some(left) { now.includes(:unsubscribe, left) })
+        and every reason: Reason {
+          reason is :unsubscribe or now.has(reason) or not was.has(reason)
+        }
+    }
+
+    record(edit list, entry)
+  }
+}
+
+// Records an event as if a feed had given it, or a sign-up as `lift` would.
+fn record(edit list: Suppressions, entry: Entry) {
+  claim every other: Entry {
+    other.is_in(list) == (other.is_in(old list) or entry.stands_for(other))
+  }
+
+  match entry.kind {
+    :event(kind) => list.merge(Event { kind, address: entry.address, at: entry.at })
+    :sign_up => list.resubscribe(entry.address, entry.at)
+  }
+}
+
+// ## Restoring and repeating
+
+// Whether two lists have the same events and the same sign-up on record for every plain address.
+pub spec fn agree(list: Suppressions, other: Suppressions) -> Bool {
+  every entry: Entry {
+    not address.is_plain(Str(entry.address)) or entry.is_in(list) == entry.is_in(other)
+  }
+}
+
+pub proof fn export_restores_list(original: Suppressions, restored: Suppressions) {
+  claim if is_merge(restored, Suppressions.new(), of(original)) { agree(restored, original) }
+}
+
+// An import of the same entries, in any order, records nothing that the first one didn't.
+pub proof fn order_and_repeats_change_nothing(
+  earlier: Suppressions,
+  listed: [Entry],
+  reordered: [Entry],
+  first: Suppressions,
+  second: Suppressions,
+) {
+  require is_permutation(listed, reordered), is_merge(first, earlier, listed)
+  require is_merge(second, earlier, reordered) or is_merge(second, first, reordered)
+
+  claim agree(first, second)
+}
+
+// The soft bounces have to be distinct, as `History.merge` keeps them.
+pub proof fn agreeing_lists_give_same_reasons(
+  list: Suppressions,
+  other: Suppressions,
+  person: Address,
+) {
+  require agree(list, other), address.is_plain(Str(person))
+  require are_distinct(list.history(person).soft_bounces),
+    are_distinct(other.history(person).soft_bounces)
+
+  claim every reason: Reason {
+    list.history(person).has(reason) == other.history(person).has(reason)
+  }
+
+  prove every kind: EventKind {
+    every at: Moment {
+      entry = Entry { address: person, kind: :event(kind), at }
+      entry.is_in(list) == entry.is_in(other)
+        and list.history(person).includes(kind, at) == other.history(person).includes(kind, at)
+    }
+  }
+
+  prove every at: Moment {
+    entry = Entry { address: person, kind: :sign_up, at }
+    entry.is_in(list) == entry.is_in(other)
+  }
+}
+
+spec fn are_distinct(times: [Moment]) -> Bool {
+  every j in 0..times.size {
+    every i in 0..j { times[i] != times[j] }
   }
 }

@@ -1,6 +1,5 @@
 import json
 import random
-import ./history { Reason }
 
 // Days are multiples of ten, so that ties and the edge of the 30 days are common.
 type Tens = Int where 0 <= it <= 5

@@ -112,6 +112,7 @@ fn lift(folder: Path, person: Address, signed_up_at: Moment) -> u8 {
 fn import_file(folder: Path, file: cli.File, given: Import) -> u8 {
   claim if given.dry_run { store.create_folder never called and store.save never called }
   claim never uses files except [files.read, store.create_folder, store.lock, store.save]
+  claim never uses network
 
   // The list is saved in one piece, and always before an import is reported as done.
   claim store.save.calls.size <= 1
@@ -139,6 +140,10 @@ fn import_file(folder: Path, file: cli.File, given: Import) -> u8 {
 }
 
 fn export(folder: Path, given: Export) -> u8 {
+  claim if succeeds { io.write_stdout returned _ }
+  claim never uses files except [files.read]
+  claim never uses network
+
   list = load_existing(folder).list
   text = if given.suppressed {
     sheet.of_reasons(list.reasons())

@@ -146,6 +146,20 @@ fn Layout.read_row(self, cells: [Text], now: Moment) -> List<Entry> {
 }
 
 fn to_entries(spelling: Str, type_text: Str, time_text: Str, now: Moment) -> List<Entry> {
+  // A row gives its type and time to every plain address in it, and to no other.
+  claim if succeeds {
+    time.Timestamp.read(time_text) is some(stamp) and not result.is_empty() and every entry: Entry {
+      result.has(entry)
+        == (type_name(entry.kind) == type_text
+          and entry.at == stamp.moment()
+          and is_for(entry, spelling))
+    }
+  }
+
+  claim if succeeds {
+    every entry in result { entry.kind is not :sign_up or entry.at <= now }
+  }
+
   kind = kind_named(type_text) else fail Problem.unknown_type
   at = (time.Timestamp.read(time_text) else fail Problem.unreadable_time).moment()
   if kind is :sign_up {
@@ -157,4 +171,12 @@ fn to_entries(spelling: Str, type_text: Str, time_text: Str, now: Moment) -> Lis
   mailboxes = address.mailboxes(spelling)
   if mailboxes.is_empty() { fail Problem.no_plain_address }
   mailboxes.map(mailbox => Entry { address: address.normalize(mailbox), kind, at })
+}
+
+spec fn is_for(entry: Entry, spelling: Str) -> Bool {
+  if entry.kind is :sign_up {
+    address.is_plain(spelling) and Str(entry.address) == address.normalized(spelling)
+  } else {
+    any mailbox in address.mailboxes(spelling) { Str(entry.address) == address.normalized(mailbox) }
+  }
 }

@@ -21,6 +21,11 @@ pub fn Suppressions.history(self, of: Address) -> History { @histories.get(of) e
 
 // Returns those that have a history, sorted by their bytes.
 pub fn Suppressions.plain_addresses(self) -> List<Address> {
+  claim every subject in result { address.is_plain(Str(subject)) }
+  claim every subject: Address {
+    result.has(subject) or not address.is_plain(Str(subject)) or @history(subject) == History {}
+  }
+
   var subjects = @histories.keys()
   subjects.retain(subject => address.is_plain(Str(subject)))
   subjects.sort_by(subject => Str(subject))
@@ -35,6 +40,13 @@ pub fn Suppressions.suppresses(self, recipient: Address) -> Bool {
 
 // Returns each plain address that's suppressed, in order, with its strongest reason.
 pub fn Suppressions.reasons(self) -> List<(Address, history.Reason)> {
+  claim every subject: Address {
+    every reason: history.Reason {
+      result.has((subject, reason))
+        == (address.is_plain(Str(subject)) and @history(subject).reason() == reason)
+    }
+  }
+
   @plain_addresses().filter_map(subject => (subject, try @history(subject).reason()))
 }
 
