@@ -24,28 +24,58 @@ Build it with `stet release -o out/syncer`, and ship the whole of out/. Then:
     out/syncer sync                  # 2027-01-news.json: 1 submitted, 1 suppressed
     out/syncer why ann@example.com   # lists each reason, strongest first
     out/syncer lift ann@example.com --at 2027-01-05T12:00:00Z
+    out/syncer import old.csv        # old.csv: 10 read, 4 newly suppressed, 0 no longer suppressed
+    out/syncer export > backup.csv
 
 - `sync` pulls both feeds before each batch, and moves each finished batch to data/sent/. It's safe
   to run again after any failure. Give every batch a name that has never been used. `--rate N` is
   the provider's limit in calls a minute, and is 600 by default.
 - If the list is missing though data/sent/ has a batch, or data/tried/ a name's record, `sync` calls
-  nobody and exits with 2. Restore the list if you can. `sync --rebuild` starts a new one, which
-  lacks the sign-ups and any events that the feeds have expired. That option makes no difference
-  where there's a list.
+  nobody and exits with 2. Restore the list if you can, or use `import --new` on an export.
+  `sync --rebuild` starts a new one, which lacks the sign-ups, the imports and any events that the
+  feeds have expired. That option makes no difference where there's a list.
 - `lift` records that the person signed up again, and prints what still applies. `--at` is when they
   did so, and is required, so that an unsubscribe made since then still stands.
 - A feed whose URL has changed is read from its beginning, and the list keeps all that it had. A
   list from a release that didn't record the URLs has both feeds read from their beginnings once.
-- After a `sync` fails to read a feed, `why` and `lift` warn on standard error that the list may be
-  behind, until a `sync` has read both feeds to their ends.
+- After a `sync` fails to read a feed, or `import --new` starts a list, the commands other than
+  `sync` warn on standard error that the list may be behind, until a `sync` has read both feeds to
+  their ends.
 - `--data DIR` uses another folder in place of data/. The list is its suppressions.json.
 
 | Exit code | Meaning |
 |-|-|
 | 0 | Done |
 | 1 | A batch stays in the queue, or the address is still suppressed after `lift` |
-| 2 | A wrong option or setting, a missing list, or a file that can't be read or saved |
+| 2 | A wrong option or setting, a missing list, a bad CSV file, or a file or an export that can't be read or written |
 | 3 | A feed couldn't be read, so nothing more was submitted |
+
+## Importing and exporting
+
+Neither calls a server or needs its settings, and each takes a few seconds for a million addresses.
+
+`import FILE` merges a CSV file into the list, whole or not at all. The file is UTF-8, and its header
+names these three columns, in any order. Other columns are ignored.
+
+    address,type,at
+    ann@example.com,unsubscribe,2026-03-01T09:00:00Z
+    ann@example.com,sign_up,2026-04-01T12:00:00+02:00
+
+- A `complaint`, `hard_bounce`, `unsubscribe` or `soft_bounce` counts as it would from a feed, for
+  every plain address in it. It needs at least one.
+- A `sign_up` counts as `lift` would. Its address has to be plain as it stands, and its time can't be
+  in the future.
+- If any row is bad, each is named by its line on standard error, and nothing is imported.
+- It prints how many rows it read, and how many addresses became suppressed or stopped being so.
+  `--dry-run` prints the same, and changes nothing.
+- A folder with no list needs `--new`, which starts one, and makes no difference otherwise. The next
+  `sync` then reads both feeds from their beginnings.
+
+`export` prints such a file. For each plain address, it has the latest complaint, hard bounce and
+unsubscribe, every soft bounce, and the latest sign-up, sorted by address and then in that order.
+It doesn't have the feeds' positions or data/tried/. `export --suppressed` prints `address,reason`
+for each plain address that's suppressed, with its strongest reason. If either exits with anything
+but 0, its output may be incomplete.
 
 ## A batch's name
 
@@ -67,6 +97,10 @@ This is recorded in data/tried/, which has a small file for each name. Don't cle
   provider may drop them while `sync` reports them as submitted.
 - Soft bounces are "repeated" only if there are three within 30 days. They then suppress the address
   for good.
+- The time to merge one address's soft bounces grows with the square of their number. 100,000 take
+  under a second, but a million take minutes.
+- An export prints addresses exactly as they're kept, and anyone can type one into the preference
+  page. A spreadsheet may run one that starts with `=`, `+` or `-` as a formula.
 - `Ann@example.com` and `ann@example.com` are different addresses, though most mail hosts treat
   them as one. So are a domain's other spellings, such as `bücher.de` and `xn--bcher-kva.de`, or
   `example.com` and `example。com`. An event for one doesn't stop mail to the other.
@@ -119,16 +153,31 @@ the queue.
   answers count as refusals is only tested.
 
 **Proved of each list that's saved,** even after a feed has failed:
-- It keeps every event that was loaded, has every one that was pulled, and has no others. An
-  address's latest complaint, hard bounce or unsubscribe stands for the earlier ones of its kind.
-- A sign-up is never lost or moved back. Only `lift` adds one, for the address that it was given, at
-  the time in `--at`, and never in the future.
-- If `sync` saves it without having read both feeds to their ends, it's marked as behind, and `lift`
-  leaves that mark alone. Printing the warning is only tested.
+- It keeps every event that was loaded, has every one that was pulled or read from an imported file,
+  and has no others. An address's latest complaint, hard bounce or unsubscribe stands for the
+  earlier ones of its kind.
+- A sign-up is never lost or moved back. Only `lift` and `import` add one, for an address and a time
+  that they were given, and never in the future.
+- If `sync` saves it without having read both feeds to their ends, or `import` starts it, it's marked
+  as behind. Otherwise `lift` and `import` leave that mark and the feeds' positions alone. Printing
+  the warning is only tested.
 - Its JSON reads back as the same list and cursors. Loading adds only the events that an earlier
   release saved under a longer text, for the addresses found in it.
-- A new list is started only if the file is missing, and then only with `--rebuild` or if no batch
-  was found in sent/ or tried/.
+- A new list is started only if the file is missing, and then only with `--rebuild` or `--new`, or
+  if no batch was found in sent/ or tried/.
+
+**Proved of importing and exporting,** from the events and sign-ups that were read from a file, and
+as far as those that are to be printed. Reading and writing the CSV itself is only tested.
+- An import takes away no reason, except an unsubscribe that came before one of its sign-ups.
+- Repeating it or reordering its rows leaves the same events and sign-ups on record for every plain
+  address. That the saved file is the same byte for byte is only tested.
+- It saves the list at most once. A dry run saves nothing and creates no folder.
+- An export, imported into a new list, puts the same events and sign-ups on record for every plain
+  address as the original has. Two such lists give the same reasons, so long as neither has one soft
+  bounce twice, which merging never causes. That they still do after later events is only tested.
+- `export --suppressed` has just the suppressed plain addresses, each with its strongest reason.
+- An export writes no file, and succeeds only if its write to standard output did. Neither command
+  uses the network.
 
 **Proved of one address:**
 - Each reason applies exactly when its events are on record, which for soft bounces means three
@@ -158,7 +207,9 @@ recipient is a plain address.
 - that the list and tried/ survive kills, power cuts and runs at the same time
 - that every good batch goes out, and only once, which also depends on the provider's keys
 - retries and the rate limit
+- which rows are bad and their line numbers, an import's counts, and an export's order
 - what the commands print, and their other exit codes
 
-One test compares sequences of events, lifts, syncs, outages, moved feeds and power cuts with a plain
-model. Another does so for a batch's name, with edits, kills and every kind of answer.
+One test compares sequences of events, lifts, imports, restores, syncs, outages, moved feeds and power
+cuts with a plain model. Another does so for a batch's name, with edits, kills and every kind of
+answer.
