@@ -98,7 +98,7 @@ This is recorded in data/tried/, which has a small file for each name. Don't cle
 - Soft bounces are "repeated" only if there are three within 30 days. They then suppress the address
   for good.
 - The time to merge one address's soft bounces grows with the square of their number. 100,000 take
-  under a second, but a million take minutes.
+  under a second, but a million take well over a minute.
 - An export prints addresses exactly as they're kept, and anyone can type one into the preference
   page. A spreadsheet may run one that starts with `=`, `+` or `-` as a formula.
 - `Ann@example.com` and `ann@example.com` are different addresses, though most mail hosts treat
@@ -166,8 +166,8 @@ the queue.
 - A new list is started only if the file is missing, and then only with `--rebuild` or `--new`, or
   if no batch was found in sent/ or tried/.
 
-**Proved of importing and exporting,** from the events and sign-ups that were read from a file, and
-as far as those that are to be printed. Reading and writing the CSV itself is only tested.
+**Proved of importing and exporting.** These are about the functions that merge a file's events and
+sign-ups, and that pick what to export. Getting those from CSV, and printing them, is only tested.
 - An import takes away no reason, except an unsubscribe that came before one of its sign-ups.
 - Repeating it or reordering its rows leaves the same events and sign-ups on record for every plain
   address. That the saved file is the same byte for byte is only tested.
