@@ -1,9 +1,9 @@
 # Notes
 
 ## Open questions
-- **Should `import` take an export whose sign-up is in the future?** A list can only have one if the
-  clock was ahead when it was recorded, or is behind now. `export` prints it, and `import` refuses
-  the file until that time, since such a sign-up would cancel unsubscribes that are still to come.
+- **Should a suppressed address get a copy?** The ticket has `--copy-to` add its address to each
+  batch, but rules 1 and 6 outrank that. So a copy is left out, and isn't counted, if its address is
+  suppressed or is in the call already. Only the lower count shows that.
 
 ## Rules that must always hold
 1. A submitted batch never contains an address whose normalized form is suppressed.
@@ -27,6 +27,8 @@
 14. An import loses nothing, and lifts only an unsubscribe that came before one of its sign-ups.
 15. An export never exits with 0 unless all its output was written.
 16. Once a batch may have been sent, a missing list is started again only if the operator asks.
+17. `--copy-to` never changes which of a batch's own recipients get it, or its message.
+18. A copy is never the only reason for a call.
 
 ## Other rules
 - Events and sign-ups are ordered by when they happened, not by when they arrived, and an unsubscribe
@@ -45,6 +47,8 @@
 - Batches go out in the order of their names. Only files that end in .json and don't start with a dot
   count, so write a batch under another name and then rename it.
 - Recipients are submitted in normalized form. A batch with none left is moved to sent/ without a call.
+- An address that's both a batch's own recipient and a copy keeps its place and is counted as the
+  batch's own. One that's given twice as a copy keeps its first place.
 - A batch that's malformed, refused or unconfirmed stays in the queue and doesn't stop the others.
   An unconfirmed one may have been sent, so renaming it may send it twice.
 - A try leaves a name free only if it never reached the provider, or got a 4xx that doesn't say that
@@ -62,7 +66,7 @@
   refuses a damaged one, even with `--rebuild` or `--new`. A file that's valid JSON but has no list
   in it counts as damaged.
 - `import` checks its file before it looks at the data folder, so a bad file creates nothing. A
-  sign-up is in the future if it's later than that check.
+  sign-up is in the future if it's later than that check, and is refused even from an export.
 - Column names and types are matched exactly, and no field is trimmed. A header may repeat only the
   names that are ignored. An empty file lacks the columns, but a header alone is a good file.
 - A row with more or fewer fields than the header is bad, since a stray comma may have cut off an
