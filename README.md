@@ -99,6 +99,8 @@ This is recorded in data/tried/, which has a small file for each name. Don't cle
   for good.
 - The time to merge one address's soft bounces grows with the square of their number. 100,000 take
   under a second, but a million take well over a minute.
+- `import` refuses a sign-up in the future, even from an export. A list can have one if the clock was
+  wrong when it was recorded. To restore such an export, correct or delete that row.
 - An export prints addresses exactly as they're kept, and anyone can type one into the preference
   page. A spreadsheet may run one that starts with `=`, `+` or `-` as a formula.
 - `Ann@example.com` and `ann@example.com` are different addresses, though most mail hosts treat

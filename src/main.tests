@@ -264,6 +264,26 @@ test "a file with bad rows has them all named, and none of it is imported" {
   })
 }
 
+test "an export with a sign-up in the future is restored once that row is corrected or deleted" {
+  with_saved_list(() => {
+    signed_up = `"resubscribed_at": "2099-01-01T00:00:00Z", "unsubscribed_at": "2027-02-01`
+    write_file(
+      "data/suppressions.json",
+      saved_list.replace(`"unsubscribed_at": "2027-02-01`, signed_up),
+    )
+    backup = run_command("export").stdout
+    write_file("backup.csv", backup)
+    run = run_command("--data fresh import --new backup.csv")
+    expect run.exit_code == 2 and run.stderr.contains("line 9: the sign-up's time is in the future")
+
+    row = "bob@example.com,sign_up,2099-01-01T00:00:00.000Z\n"
+    mended = backup.replace(row, each(row.replace("2099", "2027"), ""))
+    write_file("backup.csv", mended)
+    expect run_command("--data fresh import --new backup.csv").exit_code == 0
+    expect run_command("--data fresh export").stdout == mended
+  })
+}
+
 test "import starts a list only with --new, and that list may be behind" {
   with_saved_list(() => {
     write_sheet("in.csv", [])
