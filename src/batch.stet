@@ -43,3 +43,12 @@ pub fn Batch.filter(self, list: Suppressions) -> Batch {
   allowed = @recipients.filter(recipient => not list.suppresses(recipient))
   Batch { ..self, recipients: Set.of(allowed).keys() }
 }
+
+// Adds copies to a batch that has been filtered. They're held to the list as its recipients were.
+pub fn Batch.with_copies(self, copies: [Address], list: Suppressions) -> Batch {
+  if @recipients.is_empty() or copies.is_empty() { return self }
+
+  own = Set.of(@recipients)
+  added = copies.filter(recipient => not list.suppresses(recipient) and not own.has(recipient))
+  Batch { ..self, recipients: @recipients + Set.of(added).keys() }
+}
