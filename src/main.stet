@@ -1,4 +1,4 @@
-// syncer [--data DIR] sync [--rate N] [--rebuild]
+// syncer [--data DIR] sync [--rate N] [--rebuild] [--copy-to ADDRESS]...
 // syncer [--data DIR] why ADDRESS
 // syncer [--data DIR] lift ADDRESS --at TIME
 // syncer [--data DIR] import FILE [--new] [--dry-run]
@@ -36,6 +36,7 @@ type Command =
 data Sync {
   rate: services.Rate = 600,  // make at most N calls a minute to the provider
   rebuild: Bool,  // start a missing list again from the feeds, even if batches have been sent
+  copy_to: List<address.Plain>,  // add this address to each batch, unless it's suppressed
 }
 
 data Lift {
@@ -52,7 +53,7 @@ data Export {
 }
 
 Options is cli.Cli { folder as "--data DIR", command as "COMMAND" }
-Sync is cli.Cli { rate as "--rate N" }
+Sync is cli.Cli { rate as "--rate N", copy_to as "--copy-to ADDRESS" }
 Lift is cli.Cli { at as "--at TIME" }
 
 type Refusal = no_list | no_list_for_import | future_sign_up | bad_setting(LogLine)
@@ -62,7 +63,8 @@ fn run_sync(folder: Path, given: Sync) -> u8 {
   claim if succeeds and result == 0 { last sync.sync returned 0 }
 
   servers = services.from_env(given.rate) catch e { fail Refusal.bad_setting("{e}") }
-  held = sync.sync(folder, servers, may_rebuild: given.rebuild)
+  copies = given.copy_to.map(text => address.normalize(text))
+  held = sync.sync(folder, servers, may_rebuild: given.rebuild, copies: copies)
   if held > 0 { 1 } else { 0 }
 }
 
@@ -350,17 +352,26 @@ claim before store.save(folder, _) {
 // ## Rules: who gets mail
 
 // What's submitted is the queued batch of that name, with everyone who isn't suppressed, once each.
+// Anyone else in it was named by --copy-to, and is there once too.
 claim before services.Services.submit(_, name, outgoing) {
   last store.save(_, saved) returned _
     and last queue.load(_, loaded_name) returned queued
     and loaded_name == name
     and outgoing == Batch { ..queued.batch, recipients: outgoing.recipients }
     and (every recipient in outgoing.recipients {
-      queued.batch.recipients.has(recipient) and outgoing.recipients.count_of(recipient) == 1
+      (queued.batch.recipients.has(recipient) or was_asked_to_copy(recipient))
+        and outgoing.recipients.count_of(recipient) == 1
     })
     and every recipient in queued.batch.recipients {
       saved.list.suppresses(recipient) or outgoing.recipients.has(recipient)
     }
+}
+
+// Whether this run's command line gave this address to --copy-to.
+spec fn was_asked_to_copy(person: Address) -> Bool {
+  last cli.read<Options>(_, _, _, _, _) returned options
+    and options.command is :sync(given)
+    and any text in given.copy_to { Str(person) == address.normalized(text) }
 }
 
 // No batch is submitted if sent/ has one of that name.

@@ -26,13 +26,24 @@ pub FeedFailure is Shown {
 pub data LostList {}
 
 // `is_saved` is true if this run has saved `state` and hasn't changed it since.
-type Run { folder: Path, services: Services, state: State, is_saved: Bool = false }
+type Run {
+  folder: Path,
+  services: Services,
+  copies: List<Address>,
+  state: State,
+  is_saved: Bool = false,
+}
 
 // What became of a batch. One that's held stays in the queue, and doesn't stop the others.
 type Outcome = done | held(why: LogLine)
 
-// Returns the number of batches that were held.
-pub fn sync(folder: Path, services: Services, may_rebuild: Bool = false) -> Int {
+// Returns the number of batches that were held. `copies` are added to each one that's submitted.
+pub fn sync(
+  folder: Path,
+  services: Services,
+  may_rebuild: Bool = false,
+  copies: [Address] = [],
+) -> Int {
   // If none was held, every batch that was in the queue has left it.
   claim if succeeds and result == 0 {
     last queue.names returned names and every name in names { has_left_queue(name) }
@@ -48,7 +59,7 @@ pub fn sync(folder: Path, services: Services, may_rebuild: Bool = false) -> Int 
   saved = store.load(folder)
   if saved is none and not may_rebuild and queue.may_have_sent_any(folder) { fail LostList {} }
 
-  var run = Run { folder, services, state: saved else State {} }
+  var run = Run { folder, services, copies, state: saved else State {} }
   names = queue.names(folder)
   run.catch_up()
 
@@ -267,7 +278,8 @@ fn Run.submit(self, name: Str) -> Outcome {
     return :held(if taken.sha256 == mark.sha256 { name_was_used } else { name_was_tried })
   }
 
-  outgoing = queued.batch.filter(@state.list)
+  own = queued.batch.filter(@state.list)
+  outgoing = own.with_copies(@copies, @state.list)
   if not outgoing.recipients.is_empty() {
     // Even a mark that's there is saved, since the last run may have died before it was durable.
     marks.save(@folder, name, mark)
@@ -278,7 +290,9 @@ fn Run.submit(self, name: Str) -> Outcome {
 
   departure = queue.mark_sent(@folder, name, queued.contents)
   suppressed = queued.batch.recipients.count(recipient => @state.list.suppresses(recipient))
-  report(name, "{outgoing.recipients.size} submitted, {suppressed} suppressed")
+  copied = outgoing.recipients.size - own.recipients.size
+  ending = if @copies.is_empty() { "" } else { ", {copied} copied" }
+  report(name, "{own.recipients.size} submitted, {suppressed} suppressed{ending}")
   match departure {
     :left_queue => :done
     :replaced => :held("it changed while the earlier version was sent")
