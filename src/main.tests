@@ -1409,6 +1409,22 @@ test "two syncs and a lift at once submit each batch once, and lose no change" {
   })
 }
 
+test "two syncs at once submit a batch once, with the copies of the one that reports it" {
+  with_services(() => {
+    enqueue("1.json", ["cat@example.com"])
+    copies: List<Text> = ["archive@team.example", "test@team.example"]
+    since = checkpoint()
+    runs =
+      simulate(only: [], () => tasks.map_index(2, i => run_command("sync --copy-to {copies[i]}")))
+
+    first = if runs[0].stdout == "" { 1 } else { 0 }
+    expect runs[first] == CommandResult { stdout: "1.json: 1 submitted, 0 suppressed, 1 copied\n" }
+    expect runs[1 - first] == CommandResult {}
+    expect since.outgoing_calls("POST").map(call => call.body)
+      == [batch_json(["cat@example.com", copies[first]])]
+  })
+}
+
 test "whatever fails, a later run keeps the earlier runs' complaints and sign-ups" {
   with_services(() => {
     report("provider", "complaint", "ann@example.com")
@@ -1510,6 +1526,7 @@ test "however and whenever a batch is edited, sent/ has just what went out, and 
 // ## A model of many runs
 
 type Person = ann | bob
+type People = List<Person> where it.size <= 3
 type Feed = provider | preferences
 type Day = Int where 1 <= it <= 4  // With so few, ties are common.
 
@@ -1523,6 +1540,7 @@ type Action =
   | sign_up_by_letter(Person, Day)
   | restore_from_export
   | send
+  | send_with_copies(own: People, copies: People)
   | sync_while_down(Feed)
   | lose_power
   | mislay_list
@@ -1554,23 +1572,52 @@ fn may_get_mail(person: Person, past: [Action]) -> Bool {
 // What `why`, `lift` and `import` should print on standard error.
 fn warning_after(past: [Action]) -> Text {
   latest = past.last_where(
-    action => action is :send | :move(_) | :sync_while_down(_) | :restore_from_export
+    action => action is :send
+      | :send_with_copies(_, _)
+      | :move(_)
+      | :sync_while_down(_)
+      | :restore_from_export
   )
   if latest is some(:sync_while_down(_) | :restore_from_export) { may_be_behind } else { "" }
 }
 
 // A feed that has moved differs only in its URL's query, which is the easiest change to miss.
-fn sync_after(past: [Action]) -> CommandResult {
+fn sync_after(past: [Action], options: Str = "") -> CommandResult {
   provider = "{peer_address("provider")}?site={past.count(action => action is :move(:provider))}"
   preferences =
     "{peer_address("preferences")}?site={past.count(action => action is :move(:preferences))}"
-  run_command("PROVIDER_URL={provider} PREFERENCES_URL={preferences} sync")
+  run_command("PROVIDER_URL={provider} PREFERENCES_URL={preferences} sync {options}")
 }
 
 fn import_row(address_and_type: Str, day: Day, past: [Action]) {
   write_sheet("letter.csv", ["{address_and_type},2027-02-0{day}T00:00:00Z"])
   run = run_command("import letter.csv")
   expect run.exit_code == 0 and run.stderr == warning_after(past)
+}
+
+// Each of these who may get mail, once, in the order given.
+fn reached(people: [Person], past: [Action]) -> List<Text> {
+  var addresses = List<Text>()
+  for person in people {
+    if may_get_mail(person, past) { addresses.push_unique("{person.name}@example.com") }
+  }
+
+  addresses
+}
+
+fn send_with_copies(own: People, copies: People, past: [Action]) {
+  name = "{past.size}.json"
+  enqueue(name, own.map(person => "{person.name}@EXAMPLE.com"))
+  run = sync_after(past, copies.map(person => "--copy-to {person.name}@Example.com").join(" "))
+
+  submitted = reached(own, past).size
+  recipients = if submitted == 0 { [] } else { reached(own + copies, past) }
+  expect (Peers.sent.get(name) else []) == recipients
+
+  suppressed = own.count(person => not may_get_mail(person, past))
+  copied = if copies.is_empty() { "" } else { ", {recipients.size - submitted} copied" }
+  stdout = "{name}: {submitted} submitted, {suppressed} suppressed{copied}\n"
+  expect run == CommandResult { stdout }
 }
 
 fn perform(action: Action, past: [Action]) {
@@ -1600,6 +1647,7 @@ fn perform(action: Action, past: [Action]) {
       allowed = Person.all.filter(person => may_get_mail(person, past))
       expect (Peers.sent.get(name) else []) == allowed.map(person => "{person.name}@example.com")
     }
+    :send_with_copies(own, copies) => send_with_copies(own, copies, past)
     :sync_while_down(down) => {
       set_peer(down.name, :status(401))
       expect sync_after(past).exit_code == 3

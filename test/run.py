@@ -89,6 +89,14 @@ assert run("sync") == "welcome.json: 1 submitted, 2 suppressed\n"
 assert submitted["welcome.json"] == ["User2@example.com"]
 assert os.listdir("mail/queue") == []
 
+# A long command line of copies. Only the last 10,000 aren't suppressed or in the batch.
+enqueue("copied.json", range(EVENTS))
+copies = range(EVENTS - 10_000, EVENTS + 10_000)
+line = f"copied.json: {len(allowed) + 1} submitted, {EVENTS - len(allowed) - 1} suppressed, 10000 copied\n"
+assert run("sync", *(f"--copy-to=User{n}@EXAMPLE.com" for n in copies)) == line
+added = [f"User{n}@example.com" for n in copies[10_000:]]
+assert submitted["copied.json"] == ["User2@example.com", *allowed, *added]
+
 # The longest name that a file can have stays taken once sent/ is cleared.
 longest = "n" * 250 + ".json"
 enqueue(longest, [3])
