@@ -46,6 +46,24 @@ pub fn Batch.filter(self, list: Suppressions) -> Batch {
 
 // Adds copies to a batch that has been filtered. They're held to the list as its recipients were.
 pub fn Batch.with_copies(self, copies: [Address], list: Suppressions) -> Batch {
+  // The message and its own recipients stay as they were, and come first.
+  claim result == Batch { ..self, recipients: result.recipients }
+  claim result.recipients.size >= @recipients.size
+    and result.recipients[..@recipients.size] == @recipients
+
+  // If it has any, it gains just the copies that aren't suppressed.
+  claim result.recipients.is_empty() == @recipients.is_empty()
+  claim every person: Address {
+    result.recipients.has(person)
+      == (@recipients.has(person)
+        or (not @recipients.is_empty() and copies.has(person) and not list.suppresses(person)))
+  }
+
+  // Nobody is added who was there already.
+  claim every j in @recipients.size..result.recipients.size {
+    every i in 0..j { result.recipients[i] != result.recipients[j] }
+  }
+
   if @recipients.is_empty() or copies.is_empty() { return self }
 
   own = Set.of(@recipients)

@@ -62,8 +62,19 @@ type Refusal = no_list | no_list_for_import | future_sign_up | bad_setting(LogLi
 fn run_sync(folder: Path, given: Sync) -> u8 {
   claim if succeeds and result == 0 { last sync.sync returned 0 }
 
+  // Every copy that isn't suppressed is in each call.
+  claim before services.Services.submit(_, _, outgoing) {
+    last store.save(_, saved) returned _ and every person: Address {
+      not given.names_copy(person)
+        or saved.list.suppresses(person)
+        or outgoing.recipients.has(person)
+    }
+  }
+
   servers = services.from_env(given.rate) catch e { fail Refusal.bad_setting("{e}") }
   copies = given.copy_to.map(text => address.normalize(text))
+  prove every person: Address { copies.has(person) == given.names_copy(person) }
+
   held = sync.sync(folder, servers, may_rebuild: given.rebuild, copies: copies)
   if held > 0 { 1 } else { 0 }
 }
@@ -367,11 +378,34 @@ claim before services.Services.submit(_, name, outgoing) {
     }
 }
 
+// It also has everyone whom --copy-to named and who isn't suppressed.
+claim before services.Services.submit(_, _, outgoing) {
+  last store.save(_, saved) returned _ and every person: Address {
+    not was_asked_to_copy(person)
+      or saved.list.suppresses(person)
+      or outgoing.recipients.has(person)
+  }
+}
+
+// A copy is never the only reason for a call, and never comes before one of the batch's own.
+claim before services.Services.submit(_, _, outgoing) {
+  last queue.load returned queued
+    and (any recipient in outgoing.recipients { queued.batch.recipients.has(recipient) })
+    and every j, recipient in outgoing.recipients {
+      not queued.batch.recipients.has(recipient)
+        or every i in 0..j { queued.batch.recipients.has(outgoing.recipients[i]) }
+    }
+}
+
 // Whether this run's command line gave this address to --copy-to.
 spec fn was_asked_to_copy(person: Address) -> Bool {
   last cli.read<Options>(_, _, _, _, _) returned options
     and options.command is :sync(given)
-    and any text in given.copy_to { Str(person) == address.normalized(text) }
+    and given.names_copy(person)
+}
+
+spec fn Sync.names_copy(self, person: Address) -> Bool {
+  any text in @copy_to { Str(person) == address.normalized(text) }
 }
 
 // No batch is submitted if sent/ has one of that name.
