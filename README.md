@@ -30,6 +30,12 @@ Build it with `stet release -o out/syncer`, and ship the whole of out/. Then:
 - `sync` pulls both feeds before each batch, and moves each finished batch to data/sent/. It's safe
   to run again after any failure. Give every batch a name that has never been used. `--rate N` is
   the provider's limit in calls a minute, and is 600 by default.
+- `sync --copy-to ADDRESS` adds a plain address to each batch that the run submits. It may be given
+  more than once. Copies go in the batch's own call, after its own recipients, in normalized form and
+  in the order given. The batch's file is untouched, and its line reads
+  `news.json: 2 submitted, 1 suppressed, 1 copied`, where the first two numbers count its own
+  recipients. An address that's suppressed, or is in the call already, isn't added or counted, so
+  ask `why` if a copy is missing. A batch with none of its own recipients left gets no call.
 - If the list is missing though data/sent/ has a batch, or data/tried/ a name's record, `sync` calls
   nobody and exits with 2. Restore the list if you can, or use `import --new` on an export.
   `sync --rebuild` starts a new one, which lacks the sign-ups, the imports and any events that the
@@ -95,6 +101,10 @@ This is recorded in data/tried/, which has a small file for each name. Don't cle
 - A data folder doesn't know the names that other data folders have used, or those of batches that
   were tried before it had tried/ and aren't in sent/. If you give other contents such a name, the
   provider may drop them while `sync` reports them as submitted.
+- An unconfirmed batch can be retried with other copies, or none. If the earlier try did get through,
+  the provider won't send the new copies, though `sync` counts them as copied.
+- If the provider refuses a call because of a copy's address, the whole batch is held. Run `sync`
+  again without that copy.
 - Soft bounces are "repeated" only if there are three within 30 days. They then suppress the address
   for good.
 - The time to merge one address's soft bounces grows with the square of their number. 100,000 take
@@ -125,7 +135,7 @@ A batch's recipients have to be plain addresses as they stand.
 
 The provider also has `POST /batches`, whose body is like a queued batch. The `Idempotency-Key` is
 the batch's file name, percent-encoded. The provider has to send at most once for each key, and to
-answer a repeat with a 2xx even if it has fewer or more recipients.
+answer a repeat with a 2xx even if it has other recipients.
 
 ## What's proved, and what's tested
 
@@ -140,6 +150,9 @@ The rules about a whole run are at the end of src/main.stet, and hold for every 
   pages, or an unsubscribe that no later sign-up cancels.
 - It has the queued batch's message, and everyone in it who isn't suppressed, once each. It's posted
   to the provider with its name as the idempotency key.
+- It also has each address that `--copy-to` named and that isn't suppressed, once each, and nobody
+  else. At least one of its recipients is the batch's own, and those come before the copies. The
+  order among the copies is only tested.
 
 **Proved of the queue:** a batch moves to sent/ only if the provider has confirmed it, or everyone
 in it is suppressed. What goes there is the version that was read for sending, even if its file was
@@ -198,7 +211,7 @@ and its move or removal isn't noticed. An event only counts for a recipient with
 address. The proofs don't say that a run finishes, or that a good batch is never held.
 
 **Checked at run time:** every address in the list or in a batch is normalized, and every queued
-recipient is a plain address.
+recipient and every copy is a plain address.
 
 **Only tested:**
 - the names of the JSON fields, and refusing a malformed page or batch or a damaged list or record
@@ -212,6 +225,6 @@ recipient is a plain address.
 - which rows are bad and their line numbers, an import's counts, and an export's order
 - what the commands print, and their other exit codes
 
-One test compares sequences of events, lifts, imports, restores, syncs, outages, moved feeds and power
-cuts with a plain model. Another does so for a batch's name, with edits, kills and every kind of
-answer.
+One test compares sequences of events, lifts, imports, restores, syncs, copies, outages, moved feeds
+and power cuts with a plain model. Another does so for a batch's name, with edits, kills and every
+kind of answer.
