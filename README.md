@@ -157,13 +157,15 @@ The rules about a whole run are at the end of src/main.stet, and hold for every 
 **Proved of the queue:** a batch moves to sent/ only if the provider has confirmed it, or everyone
 in it is suppressed. What goes there is the version that was read for sending, even if its file was
 replaced or removed during the call. If `sync` exits with 0, every batch that it listed has left
-the queue.
+the queue. That includes any that it dropped as already sent, and recognizing those is only tested.
 
 **Proved of a batch's name:**
-- A batch is submitted, or moved to sent/, only if its name has no record in tried/, or has an
-  open one with the SHA-256 hash of the contents that were read. That's saved before the call.
-- A record never gets another hash. It's closed before a batch that's done leaves the queue, and is
-  never opened again.
+- Before a batch is submitted, a record of its name and its contents' hash is saved in tried/.
+  Computing the hash is only tested.
+- A batch is submitted, or moved to sent/, only if its name has no record, or has an unfinished one
+  with the same hash.
+- A record never gets another hash. It's marked as finished before its batch leaves the queue, and
+  stays that way.
 - A record is removed only if it wasn't there before the call, and each try was refused. Which
   answers count as refusals is only tested.
 
@@ -174,12 +176,12 @@ the queue.
 - A sign-up is never lost or moved back. Only `lift` and `import` add one, for an address and a time
   that they were given, and never in the future.
 - If `sync` saves it without having read both feeds to their ends, or `import` starts it, it's marked
-  as behind. Otherwise `lift` and `import` leave that mark and the feeds' positions alone. Printing
-  the warning is only tested.
+  as behind. On an existing list, `lift` and `import` leave that mark and the feeds' positions alone.
+  Printing the warning is only tested.
 - Its JSON reads back as the same list and cursors. Loading adds only the events that an earlier
   release saved under a longer text, for the addresses found in it.
 - A new list is started only if the file is missing, and then only with `--rebuild` or `--new`, or
-  if no batch was found in sent/ or tried/.
+  if no batch was found in sent/ or tried/. Looking for one there is only tested.
 
 **Proved of importing and exporting.** These are about the functions that merge a file's events and
 sign-ups, and that pick what to export. Getting those from CSV, and printing them, is only tested.
@@ -187,9 +189,9 @@ sign-ups, and that pick what to export. Getting those from CSV, and printing the
 - Repeating it or reordering its rows leaves the same events and sign-ups on record for every plain
   address. That the saved file is the same byte for byte is only tested.
 - It saves the list at most once. A dry run saves nothing and creates no folder.
-- An export, imported into a new list, puts the same events and sign-ups on record for every plain
-  address as the original has. Two such lists give the same reasons, so long as neither has one soft
-  bounce twice, which merging never causes. That they still do after later events is only tested.
+- An export, imported into a new list, gives every plain address the same events and sign-ups as the
+  original. It gives the same reasons too, unless a list was edited by hand to have one soft bounce
+  twice. That the two lists still agree after later events is only tested.
 - `export --suppressed` has just the suppressed plain addresses, each with its strongest reason.
 - An export writes no file, and succeeds only if its write to standard output did. Neither command
   uses the network.
@@ -203,12 +205,19 @@ sign-ups, and that pick what to export. Getting those from CSV, and printing the
   applied twice.
 
 **Where the proofs stop.** They're about one run, and end at the calls that read and write a file or
-make a request. They take the servers' word that a feed has no more, and that a batch was accepted.
-An event that a feed gets after its last page was read can't stop the next batch, which may be
-retried for three minutes. The provider confirms a name, so after an unconfirmed try, it may have
-sent the batch as it was filtered then. A file that's replaced in the moment between its last reading
-and its move or removal isn't noticed. An event only counts for a recipient with the same normalized
-address. The proofs don't say that a run finishes, or that a good batch is never held.
+make a request.
+- They take the servers' word that a feed has no more, and that a batch was accepted.
+- An event that a feed gets after its last page was read can't stop the next batch, which may be
+  retried for three minutes.
+- If an unconfirmed try did get through, the mail went to that try's recipients, whoever is in the
+  retry.
+- They don't cover links, or edits to the files in sent/. A queued link is moved there as a link, so
+  sent/ may not keep what was sent. If a file in sent/ is changed, even through a hard link, a queued
+  batch that matches it is dropped as already sent, though it never was.
+- A file that's replaced in the moment between its last reading and its move or removal isn't
+  noticed, so the new version leaves the queue unsent.
+- An event only counts for a recipient with the same normalized address.
+- They don't say that a run finishes, or that a good batch is never held.
 
 **Checked at run time:** every address in the list or in a batch is normalized, and every queued
 recipient and every copy is a plain address.
