@@ -1,9 +1,7 @@
 # Notes
 
 ## Open questions
-- **Should a suppressed address get a copy?** The ticket has `--copy-to` add its address to each
-  batch, but rules 1 and 6 outrank that. So a copy is left out, and isn't counted, if its address is
-  suppressed or is in the call already. Only the lower count shows that.
+None.
 
 ## Rules that must always hold
 1. A submitted batch never contains an address whose normalized form is suppressed.
