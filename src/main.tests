@@ -754,6 +754,15 @@ test "sync submits each batch without its suppressed addresses, and moves it to 
   })
 }
 
+test "a batch's line counts a recipient once, however often they're listed" {
+  with_services(() => {
+    report("provider", "complaint", "ann@example.com")
+    enqueue("1.json", ["ann@example.com", "ann@Example.COM", "bob@example.com", "bob@example.com"])
+    stdout = "1.json: 1 submitted, 1 suppressed\n"
+    expect sync_posts() == (CommandResult { stdout }, [batch_json(["bob@example.com"])])
+  })
+}
+
 test "an event stops mail to every plain address in it" {
   with_services(() => {
     report("provider", "complaint", "rfc822;ann@Example.COM")
