@@ -1356,6 +1356,35 @@ test "a copy that bounces from one batch is kept out of the next" {
   })
 }
 
+type Mailbox = ann | bob | cat
+data Mention { mailbox: Mailbox, is_shouted: Bool }
+
+fn Mention.spelling(self) -> Text {
+  "{@mailbox.name}@{if @is_shouted { "EXAMPLE.COM" } else { "example.com" }}"
+}
+
+test "each number in a batch's line counts different people" (
+  listed: List<Mention>,
+  copied: Mention,
+  complainers: Set<Mailbox>,
+) {
+  with_services(() => {
+    for mailbox in complainers {
+      report("provider", "complaint", "{mailbox.name}@example.com")
+    }
+
+    enqueue("1.json", listed.map(mention => mention.spelling()))
+    run = run_command("sync --copy-to {copied.spelling()} --copy-to {copied.spelling()}")
+
+    people = Set.of(listed.map(mention => mention.mailbox))
+    submitted = people.difference(complainers).size
+    suppressed = people.intersection(complainers).size
+    copies = (Peers.sent.get("1.json") else []).size - submitted
+    stdout = "1.json: {submitted} submitted, {suppressed} suppressed, {copies} copied\n"
+    expect run == CommandResult { stdout }
+  })
+}
+
 // ## Crashes, lost replies and races
 
 // Ann has complained, Bob has unsubscribed, and the first batch will bounce from gone@example.com.
@@ -1623,7 +1652,8 @@ fn send_with_copies(own: People, copies: People, past: [Action]) {
   recipients = if submitted == 0 { [] } else { reached(own + copies, past) }
   expect (Peers.sent.get(name) else []) == recipients
 
-  suppressed = own.count(person => not may_get_mail(person, past))
+  // The first two numbers add up to the different people in the batch.
+  suppressed = Set.of(own).size - submitted
   copied = if copies.is_empty() { "" } else { ", {recipients.size - submitted} copied" }
   stdout = "{name}: {submitted} submitted, {suppressed} suppressed{copied}\n"
   expect run == CommandResult { stdout }
