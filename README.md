@@ -28,8 +28,9 @@ Build it with `stet release -o out/syncer`, and ship the whole of out/. Then:
     out/syncer export > backup.csv
 
 - `sync` pulls both feeds before each batch, and moves each finished batch to data/sent/. It's safe
-  to run again after any failure. Give every batch a name that has never been used. `--rate N` is
-  the provider's limit in calls a minute, and is 600 by default.
+  to run again after any failure. Give every batch a name that has never been used. Each number in
+  a batch's line counts different normalized addresses. `--rate N` is the provider's limit in calls
+  a minute, and is 600 by default.
 - `sync --copy-to ADDRESS` adds a plain address to each batch that the run submits. It may be given
   more than once. Copies go in the batch's own call, after its own recipients, in normalized form and
   in the order given. The batch's file is untouched, and its line reads

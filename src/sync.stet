@@ -289,7 +289,7 @@ fn Run.submit(self, name: Str) -> Outcome {
   }
 
   departure = queue.mark_sent(@folder, name, queued.contents)
-  suppressed = queued.batch.recipients.count(recipient => @state.list.suppresses(recipient))
+  suppressed = Set.of(queued.batch.recipients).size - own.recipients.size
   copied = outgoing.recipients.size - own.recipients.size
   ending = if @copies.is_empty() { "" } else { ", {copied} copied" }
   report(name, "{own.recipients.size} submitted, {suppressed} suppressed{ending}")
