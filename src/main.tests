@@ -423,6 +423,78 @@ test "an operator starts a list from old records, adds to it and exports it" {
   })
 }
 
+test "a soft bounce that's reported to the second and to the millisecond counts once" {
+  scenarios.run(main, autostart: false, () => {
+    write_sheet("both.csv", [
+      "bob@example.com,soft_bounce,2026-07-01T09:00:00Z",
+      "bob@example.com,soft_bounce,2026-07-02T09:00:00Z",
+      "bob@example.com,soft_bounce,2026-07-01T09:00:00.250Z",
+      "bob@example.com,soft_bounce,2026-07-02T11:00:00.750+02:00",
+    ])
+    expect run_command("import --new both.csv")
+      == warned(["both.csv: 4 read, 0 newly suppressed, 0 no longer suppressed"])
+    expect run_command("export") == warned([
+      "address,type,at",
+      "bob@example.com,soft_bounce,2026-07-01T09:00:00.000Z",
+      "bob@example.com,soft_bounce,2026-07-01T09:00:00.250Z",
+      "bob@example.com,soft_bounce,2026-07-02T09:00:00.000Z",
+      "bob@example.com,soft_bounce,2026-07-02T09:00:00.750Z",
+    ])
+
+    write_sheet("edges.csv", [
+      "bob@example.com,soft_bounce,2026-07-03T09:00:00Z",
+      "cat@example.com,soft_bounce,2026-07-01T09:00:00.999Z",
+      "cat@example.com,soft_bounce,2026-07-01T09:00:01Z",
+      "cat@example.com,soft_bounce,2026-07-01T09:00:02Z",
+      "dan@example.com,soft_bounce,2026-07-01T09:00:00Z",
+      "dan@example.com,soft_bounce,2026-07-01T09:00:00.500Z",
+      "dan@example.com,soft_bounce,2026-07-01T09:00:00.999Z",
+      "dan@example.com,soft_bounce,2026-07-01T09:00:01Z",
+      "eve@example.com,soft_bounce,2026-07-01T09:00:00Z",
+      "eve@example.com,soft_bounce,2026-07-01T09:00:00.900Z",
+      "eve@example.com,soft_bounce,2026-07-15T09:00:00Z",
+      "eve@example.com,soft_bounce,2026-07-31T09:00:00.500Z",
+      "fay@example.com,soft_bounce,2026-07-01T09:00:00Z",
+      "fay@example.com,soft_bounce,2026-07-15T09:00:00Z",
+      "fay@example.com,soft_bounce,2026-07-31T09:00:00.500Z",
+    ])
+    expect run_command("import edges.csv")
+      == warned(["edges.csv: 15 read, 3 newly suppressed, 0 no longer suppressed"])
+    expect run_command("export --suppressed") == warned([
+      "address,reason",
+      "bob@example.com,repeated soft bounces",
+      "cat@example.com,repeated soft bounces",
+      "eve@example.com,repeated soft bounces",
+    ])
+  })
+}
+
+test "a list that's already saved counts its soft bounces by the second too" {
+  with_saved_list(() => {
+    write_file(
+      "data/suppressions.json",
+      """
+        \{"provider_cursor":"c4","preferences_cursor":"c9","list":\{"histories":\{
+          "bob@example.com":\{"soft_bounces":[
+            "2026-07-01T09:00:00.000Z","2026-07-02T09:00:00.000Z",
+            "2026-07-01T09:00:00.250Z","2026-07-02T09:00:00.750Z"
+          ]\},
+          "cat@example.com":\{"soft_bounces":[
+            "2026-07-01T09:00:00.000Z","2026-07-02T09:00:00.000Z",
+            "2026-07-03T09:00:00.750Z","2026-07-03T09:00:00.000Z"
+          ]\}
+        \}\}\}
+        """,
+    )
+    expect run_command("why bob@example.com")
+      == CommandResult { stdout: "bob@example.com is not suppressed\n" }
+    expect run_command("why cat@example.com").stdout == lines([
+      "cat@example.com is suppressed:",
+      "  repeated soft bounces, last at 2026-07-03T09:00:00.750Z",
+    ])
+  })
+}
+
 fn warned(printed: [Str]) -> CommandResult {
   CommandResult { stdout: lines(printed), stderr: may_be_behind }
 }
