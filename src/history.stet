@@ -56,13 +56,13 @@ fn History.has_resubscribed_after(self, at: Moment) -> Bool {
   @resubscribed_at is some(resubscribed) and resubscribed > at
 }
 
+// Whether three are in different seconds of the clock, and within 30 days by their exact times.
 // This has its own numbers, so that a slip in the constants above can't change it too.
 pub spec fn has_three_in_30_days(bounces: [Moment]) -> Bool {
-  any k in 0..bounces.size {
-    any j in 0..k {
-      any i in 0..j {
-        (a, b, c) = (bounces[i], bounces[j], bounces[k])
-        max(a, max(b, c)) - min(a, min(b, c)) <= 720h
+  any first in bounces {
+    any middle in bounces {
+      any final in bounces {
+        first.seconds() < middle.seconds() < final.seconds() and final - first <= 720h
       }
     }
   }
@@ -100,6 +100,15 @@ proof fn count_reaches_three(times: [Moment], f: fn(Moment) -> Bool) {
   claim (times.count(f) >= 3) == has_three(times, f)
 
   if times.size > 0 { count_reaches_three(times[..times.size - 1], f) }
+}
+
+// However often two bounces are reported, each within its own second, they suppress nobody.
+pub proof fn two_bounces_are_never_repeated(known: History, one: Moment, other: Moment) {
+  require every at in known.soft_bounces {
+    at.seconds() == one.seconds() or at.seconds() == other.seconds()
+  }
+
+  claim not known.has(:repeated_soft_bounces)
 }
 
 // Returns the reason that takes precedence, or none if the address isn't suppressed.

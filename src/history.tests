@@ -115,3 +115,36 @@ test "the reason agrees with a model, whatever the order" (drawn: List<Step>, is
     expect history.reason() == expected_reason(steps[..index + 1])
   }
 }
+
+// Times at the edges of a second and of the 30 days.
+type Spell = first_day | last_day
+type Second = Int where 0 <= it <= 2
+
+table Fraction | length: Duration {
+  whole        | 0s
+  least        | 1us
+  half         | 500ms
+  most         | 999_999us
+}
+
+data Report { spell: Spell, second: Second, fraction: Fraction }
+type Reports = List<Report> where it.size <= 6
+
+fn Report.offset(self) -> Duration {
+  (if @spell is :last_day { 720h } else { 0h }) + 1s * @second + @fraction.length
+}
+
+test "soft bounces are repeated when one's 30 days have three different seconds" (
+  reports: Reports,
+) {
+  start = day(each(-719_528, 0, 20_000)) - 1s  // The second of these is just before 1970.
+  var history = History {}
+  for report in reports { history.merge(:soft_bounce, start + report.offset()) }
+
+  are_three = reports.any(first => {
+    within = reports.filter(report => 0s <= report.offset() - first.offset() <= 720h)
+    Set.of(within.map(report => (report.spell, report.second))).size >= 3
+  })
+
+  expect history.has(:repeated_soft_bounces) == are_three
+}
