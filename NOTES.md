@@ -27,13 +27,14 @@ None.
 16. Once a batch may have been sent, a missing list is started again only if the operator asks.
 17. `--copy-to` never changes which of a batch's own recipients get it, or its message.
 18. A copy is never the only reason for a call.
+19. Two reports of a soft bounce in the same second never count as two.
 
 ## Other rules
 - Events and sign-ups are ordered by when they happened, not by when they arrived, and an unsubscribe
   wins a tie. So one that a feed dates in the future can't be lifted until then.
 - A sign-up can't be dated in the future. It's recorded even if the address isn't unsubscribed, and
   then cancels an earlier unsubscribe that's pulled later. No command undoes it.
-- Soft bounces for one address at the same instant count as one.
+- Soft bounces for one address at the same instant are kept as one.
 - A page with an unknown event type or a missing field stops the run, since it may hide a complaint.
   The pages before it are kept.
 - Any change to a URL's text, even its query or a final slash, makes it another URL. A new token

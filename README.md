@@ -106,8 +106,9 @@ This is recorded in data/tried/, which has a small file for each name. Don't cle
   the provider won't send the new copies, though `sync` counts them as copied.
 - If the provider refuses a call because of a copy's address, the whole batch is held. Run `sync`
   again without that copy.
-- Soft bounces are "repeated" only if there are three within 30 days. They then suppress the address
-  for good.
+- Soft bounces are "repeated" only if three are in three different seconds of the clock, fractions
+  dropped, and within 30 days by their exact times. They then suppress the address for good. One
+  bounce that's reported in two different seconds still counts twice.
 - The time to merge one address's soft bounces grows with the square of their number. 100,000 take
   under a second, but a million take well over a minute.
 - `import` refuses a sign-up in the future, even from an export. A list can have one if the clock was
@@ -191,15 +192,17 @@ sign-ups, and that pick what to export. Getting those from CSV, and printing the
   address. That the saved file is the same byte for byte is only tested.
 - It saves the list at most once. A dry run saves nothing and creates no folder.
 - An export, imported into a new list, gives every plain address the same events and sign-ups as the
-  original. It gives the same reasons too, unless a list was edited by hand to have one soft bounce
-  twice. That the two lists still agree after later events is only tested.
+  original. It gives the same reasons too. That the two lists still agree after later events is only
+  tested.
 - `export --suppressed` has just the suppressed plain addresses, each with its strongest reason.
 - An export writes no file, and succeeds only if its write to standard output did. Neither command
   uses the network.
 
 **Proved of one address:**
-- Each reason applies exactly when its events are on record, which for soft bounces means three
-  within 30 days. The reason follows the order above, and merging an event never lowers it.
+- Each reason applies exactly when its events are on record, which for soft bounces means three in
+  different seconds, within 30 days. The reason follows the order above, and merging an event never
+  lowers it.
+- Two soft bounces never count as repeated, however often each is reported within its second.
 - A sign-up clears only that address's unsubscribe, and only an earlier one, even if the unsubscribe
   is pulled afterwards.
 - Normalizing lowercases the domain, leaves the local part unchanged, and gives the same result when

@@ -186,15 +186,12 @@ pub proof fn order_and_repeats_change_nothing(
   claim agree(first, second)
 }
 
-// The soft bounces have to be distinct, as `History.merge` keeps them.
 pub proof fn agreeing_lists_give_same_reasons(
   list: Suppressions,
   other: Suppressions,
   person: Address,
 ) {
   require agree(list, other), address.is_plain(Str(person))
-  require are_distinct(list.history(person).soft_bounces),
-    are_distinct(other.history(person).soft_bounces)
 
   claim every reason: Reason {
     list.history(person).has(reason) == other.history(person).has(reason)
@@ -211,11 +208,5 @@ pub proof fn agreeing_lists_give_same_reasons(
   prove every at: Moment {
     entry = Entry { address: person, kind: :sign_up, at }
     entry.is_in(list) == entry.is_in(other)
-  }
-}
-
-spec fn are_distinct(times: [Moment]) -> Bool {
-  every j in 0..times.size {
-    every i in 0..j { times[i] != times[j] }
   }
 }

@@ -3,7 +3,6 @@
 // A history keeps each kind of evidence apart, and the reason is worked out from all of it. So
 // events may arrive late, twice or in any order, and lifting an unsubscribe uncovers what's below.
 
-const soft_bounce_limit = 3
 const soft_bounce_period = 24h * 30
 
 pub type EventKind = complaint | hard_bounce | unsubscribe | soft_bounce
@@ -57,7 +56,7 @@ fn History.has_resubscribed_after(self, at: Moment) -> Bool {
 }
 
 // Whether three are in different seconds of the clock, and within 30 days by their exact times.
-// This has its own numbers, so that a slip in the constants above can't change it too.
+// This has its own numbers, so that a slip in the constant above can't change it too.
 pub spec fn has_three_in_30_days(bounces: [Moment]) -> Bool {
   any first in bounces {
     any middle in bounces {
@@ -69,37 +68,15 @@ pub spec fn has_three_in_30_days(bounces: [Moment]) -> Bool {
 }
 
 fn are_repeated(bounces: [Moment]) -> Bool {
-  claim result == has_three_in_30_days(bounces) by {
-    prove every first in bounces {
-      (bounces.count(at => first <= at <= first + 720h) >= 3)
-        == has_three(bounces, at => first <= at <= first + 720h)
-    } by {
-      count_reaches_three(bounces, at => first <= at <= first + 720h)
-    }
-  }
+  claim result == has_three_in_30_days(bounces)
 
-  bounces.any(first => {
-    bounces.count(at => first <= at <= first + soft_bounce_period) >= soft_bounce_limit
+  // The closest three around a bounce have the last of an earlier second and the first of a later.
+  times = bounces.sorted()
+  times.any(middle => {
+    start = times.partition_point(at => at.seconds() < middle.seconds())
+    end = times.partition_point(at => at.seconds() <= middle.seconds())
+    start > 0 and end < times.size and times[end] - times[start - 1] <= soft_bounce_period
   })
-}
-
-spec fn has_three(times: [Moment], f: fn(Moment) -> Bool) -> Bool {
-  any k in 0..times.size {
-    any j in 0..k {
-      any i in 0..j { f(times[i]) and f(times[j]) and f(times[k]) }
-    }
-  }
-}
-
-proof fn count_reaches_three(times: [Moment], f: fn(Moment) -> Bool) {
-  claim (times.count(f) >= 1) == any i in 0..times.size { f(times[i]) }
-  claim (times.count(f) >= 2) == any j in 0..times.size {
-    any i in 0..j { f(times[i]) and f(times[j]) }
-  }
-
-  claim (times.count(f) >= 3) == has_three(times, f)
-
-  if times.size > 0 { count_reaches_three(times[..times.size - 1], f) }
 }
 
 // However often two bounces are reported, each within its own second, they suppress nobody.
@@ -159,7 +136,7 @@ pub fn History.events(self) -> List<(EventKind, Moment)> {
   events
 }
 
-// Adds an event. Soft bounces at the same instant count as one, since a feed may repeat an event.
+// Adds an event. Soft bounces at the same instant are kept once, since a feed may repeat an event.
 pub fn History.merge(edit self, kind: EventKind, at: Moment) {
   claim @includes(kind, at)
   claim every other: EventKind {
