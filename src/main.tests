@@ -1206,6 +1206,25 @@ test "a damaged mark holds its own batch, and no other" {
   })
 }
 
+test "a damaged mark holds its own batch, and no other, if that batch is in sent/ too" {
+  with_services(() => {
+    enqueue("1.json", ["bob@example.com"])
+    expect run_command("sync").exit_code == 0
+
+    enqueue("1.json", ["bob@example.com"])
+    write_file("data/tried/1.json", "")
+    enqueue("2.json", ["cat@example.com"])
+    expect run_command("sync") == CommandResult {
+      exit_code: 1,
+      stdout: "2.json: 1 submitted, 0 suppressed\n",
+      stderr: "syncer: 1.json stays in the queue: a file in tried/ is damaged: "
+        + "must be JSON, but is empty\n",
+    }
+
+    expect is_queued("1.json")
+  })
+}
+
 type Answers = List<Answer> where it.size <= 4
 type Mishap = no_mishap | killed_during_call | power_cut_after | list_rebuilt
 data Attempt { recipient: Person, answers: Answers, mishap: Mishap }
