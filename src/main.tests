@@ -1225,6 +1225,42 @@ test "a damaged mark holds its own batch, and no other, if that batch is in sent
   })
 }
 
+type Damage = emptied | other_shape | made_a_folder
+
+fn damage(path: Str, how: Damage) {
+  if read_file(path) is not none { remove_file(path) }
+  match how {
+    :emptied => write_file(path, "")
+    :other_shape => write_file(path, "\{\}")
+    :made_a_folder => write_file("{path}/inside", "")
+  }
+}
+
+test "whichever of a batch's files is damaged, it's held by name and the next goes out" {
+  with_services(() => {
+    expect run_command("sync").exit_code == 0
+    enqueue("1.json", ["bob@example.com"])
+    Peers.answers = List.filled(4, each(Answer.accepted, Answer.failed_early))
+    if each(true, false) { _ = run_command("sync") }
+
+    Peers.answers = []
+    for name in ["1.json", "2.json"] { enqueue(name, ["bob@example.com"]) }
+    damage("data/{each("queue", "sent", "tried")}/1.json", each(Damage.all))
+    (run, posts) = sync_posts()
+    expect run.exit_code == 1 and run.stderr.starts_with("syncer: 1.json stays in the queue")
+    expect run.stdout == "2.json: 1 submitted, 0 suppressed\n" and posts.size == 1
+  })
+}
+
+test "a mark that's damaged during its batch's call doesn't stop the next" {
+  with_services(() => {
+    for name in ["1.json", "2.json"] { enqueue(name, ["bob@example.com"]) }
+    run = sync_during(() => write_file("data/tried/1.json", ""))
+    expect run.exit_code == 1 and run.stderr.starts_with("syncer: 1.json stays in the queue")
+    expect Peers.sent.keys() == ["1.json", "2.json"]
+  })
+}
+
 type Answers = List<Answer> where it.size <= 4
 type Mishap = no_mishap | killed_during_call | power_cut_after | list_rebuilt
 data Attempt { recipient: Person, answers: Answers, mishap: Mishap }

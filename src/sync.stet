@@ -1,5 +1,6 @@
 // A run of the sync command: pull, save, and then filter and submit each queued batch.
 import error
+import io
 import json
 import printf
 import tasks
@@ -38,12 +39,13 @@ type Run {
 type Outcome = done | held(why: LogLine)
 
 // Returns the number of batches that were held. `copies` are added to each one that's submitted.
+// Its failures are listed so that damage to one batch's files can't become one, and stop the rest.
 pub fn sync(
   folder: Path,
   services: Services,
   may_rebuild: Bool = false,
   copies: [Address] = [],
-) -> Int {
+) -> Int fails io.Error | store.DamagedList | LostList | FeedFailure {
   // If none was held, every batch that was in the queue has left it.
   claim if succeeds and result == 0 {
     last queue.names returned names and every name in names { has_left_queue(name) }
