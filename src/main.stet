@@ -198,7 +198,6 @@ fn main() -> u8 {
         io.report(2, "syncer: nothing was imported")
       }
       store.DamagedList(e) => io.report(2, "syncer: suppressions.json is damaged: {e.reason}")
-      marks.DamagedMark(e) => io.report(2, "syncer: {e}")
       io.Error(e) => io.report(2, "syncer: {e}")
       sync.LostList(_) => io.report(
         2,

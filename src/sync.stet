@@ -88,7 +88,8 @@ pub fn sync(
       run.state.list.suppresses(person) or not store.or_empty(loaded).list.suppresses(person)
     }
 
-    if run.send(name) is :held(why) {
+    outcome = run.send(name) catch marks.DamagedMark(e) { :held("{e}") }
+    if outcome is :held(why) {
       Log.line("syncer: {name} stays in the queue: {why}")
       held += 1
     }
@@ -253,23 +254,23 @@ spec fn has_left_queue(batch_name: Str) -> Bool {
 
 fn Run.send(self, name: Str) -> Outcome {
   standing = queue.standing(@folder, name) catch e { return :held("{e}") }
-  match standing {
-    :new => @submit(name)
 
-    // The provider would take it for a repeat, and drop it without a word.
-    :name_reused => :held(name_was_used)
+  // The provider would take it for a repeat, and drop it without a word.
+  if standing is :name_reused { return :held(name_was_used) }
 
-    // A power cut during the move to sent/ can leave a batch in both folders.
-    :already_sent => {
-      queue.remove(@folder, name)
-      report(name, "already sent")
-      :done
-    }
+  earlier = marks.load(@folder, name) catch e { return :held("{e}") }
+
+  // A power cut during the move to sent/ can leave a batch in both folders.
+  if standing is :already_sent {
+    queue.remove(@folder, name)
+    report(name, "already sent")
+    return :done
   }
+
+  @submit(name, earlier)
 }
 
-fn Run.submit(self, name: Str) -> Outcome {
-  earlier = marks.load(@folder, name) catch e { return :held("{e}") }
+fn Run.submit(self, name: Str, earlier: marks.Mark?) -> Outcome {
   queued = queue.load(@folder, name) catch e {
     // The version that was tried wasn't malformed.
     return :held(if earlier is not none and e is json.Error(_) { name_was_tried } else { "{e}" })
