@@ -1,4 +1,6 @@
 // These tests run the real main on a simulated machine. Each begins on 2027-03-01 at 09:00 UTC.
+import file_details
+import io
 import json
 import tasks
 import server/scenarios {
@@ -1345,6 +1347,72 @@ test "whatever fails, a batch that the provider would drop isn't reported as sub
     enqueue("jan.json", [recipient])
     (run, posts) = sync_posts()
     expect not is_name_used or (run.exit_code == 1 and run.stdout == "" and posts.is_empty())
+  })
+}
+
+// ## A batch that's in sent/ too
+
+// Runs a sync that has to hold just this batch, with no call.
+fn expect_held(name: Str, why: Str) {
+  stderr = "syncer: {name} stays in the queue: {why}\n"
+  expect sync_posts() == (CommandResult { exit_code: 1, stderr }, []) and is_queued(name)
+}
+
+const cannot_tell = "it matches the file in sent/, but tried/ has no record of whether it went out"
+
+test "a batch that needed no call is held if it's queued again once someone in it may get mail" {
+  with_services(() => {
+    report("preferences", "unsubscribe", "bob@example.com")
+    for _ in 0..2 {
+      enqueue("welcome.json", ["bob@example.com"])
+      expect sync_posts()
+        == (CommandResult { stdout: "welcome.json: 0 submitted, 1 suppressed\n" }, [])
+      expect not is_queued("welcome.json")
+    }
+
+    expect run_command(lift_command("bob@example.com")).exit_code == 0
+    enqueue("welcome.json", ["bob@example.com"])
+    expect_held("welcome.json", cannot_tell)
+
+    io.rename("data/queue/welcome.json", "data/queue/welcome-2.json")
+    expect run_command("sync").exit_code == 0
+    expect Peers.sent.keys() == ["welcome-2.json"]
+    expect Peers.sent["welcome-2.json"] == ["bob@example.com"]
+  })
+}
+
+// Changes a file under all its names, as `>` does.
+fn overwrite(path: Path, contents: Str) {
+  file = io.open_to_write(path)
+  file.resize(0)
+  file.add(contents)
+}
+
+test "sent/ keeps what was sent when a linked draft is overwritten, and the new batch is held" {
+  with_services(() => {
+    io.make_folders("data/queue")
+    write_file("draft.json", batch_json(["bob@example.com"]))
+    file_details.make_hard_link("draft.json", "data/queue/news.json")
+    expect run_command("sync") == CommandResult { stdout: "news.json: 1 submitted, 0 suppressed\n" }
+
+    overwrite("draft.json", batch_json(["cat@example.com"]))
+    file_details.make_hard_link("draft.json", "data/queue/news.json")
+    expect_held("news.json", "another batch with that name was already sent")
+    expect read_file("data/sent/news.json") == batch_json(["bob@example.com"])
+  })
+}
+
+test "a copy of a file in sent/ is dropped only if that file is as it was sent" {
+  with_services(() => {
+    enqueue("news.json", ["bob@example.com"])
+    expect run_command("sync").exit_code == 0
+
+    io.copy_file("data/sent/news.json", "data/queue/news.json")
+    expect sync_posts() == (CommandResult { stdout: "news.json: already sent\n" }, [])
+
+    write_file("data/sent/news.json", batch_json(["bob@example.com", "cat@example.com"]))
+    io.copy_file("data/sent/news.json", "data/queue/news.json")
+    expect_held("news.json", "an earlier version may have been sent under that name")
   })
 }
 
