@@ -433,6 +433,11 @@ claim before queue.remove(_, name) {
   last queue.standing(_, checked_name) returned :already_sent and checked_name == name
 }
 
+// A file in sent/ doesn't show that there was a call. Only a name's record does.
+claim before queue.remove(_, name) {
+  last marks.load(_, marked_name) returned earlier and marked_name == name and earlier is not none
+}
+
 // ## Rules: a batch's name
 
 // A batch is submitted, or taken for done, only if its name was free, or was marked for the same

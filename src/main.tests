@@ -1416,6 +1416,70 @@ test "a copy of a file in sent/ is dropped only if that file is as it was sent" 
   })
 }
 
+type Queuing = written | hard_link | symbolic_link
+type Meddling = left_alone | sent_cleared | sent_edited(Person) | record_lost
+data Round { meddling: Meddling, recipient: Person, queuing: Queuing, is_suppressed: Bool }
+type Rounds = List<Round> where it.size <= 5
+
+fn batch_for(person: Person) -> Text { batch_json(["{person.name}@example.com"]) }
+
+fn queue_from_draft(person: Person, queuing: Queuing) {
+  overwrite("data/queue/draft", batch_for(person))
+  io.remove("data/queue/news.json")
+  match queuing {
+    :written => write_file("data/queue/news.json", batch_for(person))
+    :hard_link => file_details.make_hard_link("data/queue/draft", "data/queue/news.json")
+    :symbolic_link => file_details.make_symlink("draft", "data/queue/news.json")
+  }
+}
+
+test "however a batch is queued, it leaves only if it went out or has nobody to go to" (
+  rounds: Rounds,
+) {
+  with_services(() => {
+    expect run_command("sync").exit_code == 0
+    var posted: Person? = none, in_sent: Person? = none
+    for Round { meddling, recipient, queuing, is_suppressed } in rounds {
+      match meddling {
+        :left_alone => {}
+        :sent_cleared => {
+          io.remove("data/sent/news.json")
+          in_sent = none
+        }
+        :sent_edited(person) => {
+          write_file("data/sent/news.json", batch_for(person))
+          in_sent = person
+        }
+        :record_lost => {
+          io.remove("data/tried/news.json")
+          posted = none
+        }
+      }
+
+      write_complainers(if is_suppressed { ["{recipient.name}@example.com"] } else { [] })
+      queue_from_draft(recipient, queuing)
+      (run, posts) = sync_posts()
+
+      if in_sent == recipient and posted == recipient {
+        expect run == CommandResult { stdout: "news.json: already sent\n" } and posts.is_empty()
+      } else if posted is none and is_suppressed and (in_sent else recipient) == recipient {
+        expect run == CommandResult { stdout: "news.json: 0 submitted, 1 suppressed\n" }
+        expect posts.is_empty()
+        in_sent = recipient
+      } else if posted is none and in_sent is none {
+        expect run.exit_code == 0 and posts == [batch_for(recipient)]
+        (posted, in_sent) = (recipient, recipient)
+      } else {
+        expect run.exit_code == 1 and run.stderr.contains("news.json") and posts.is_empty()
+      }
+
+      expect is_queued("news.json") == (run.exit_code == 1)
+      overwrite("data/queue/draft", "the next batch")
+      expect read_file("data/sent/news.json") == in_sent.map(person => batch_for(person))
+    }
+  })
+}
+
 // ## Copies
 
 const copy_to_archive = "--copy-to archive@team.example"
