@@ -28,6 +28,7 @@ None.
 17. `--copy-to` never changes which of a batch's own recipients get it, or its message.
 18. A copy is never the only reason for a call.
 19. Two reports of a soft bounce in the same second never count as two.
+20. A batch is dropped as already sent only if those very bytes were tried under its name.
 
 ## Other rules
 - Events and sign-ups are ordered by when they happened, not by when they arrived, and an unsubscribe
@@ -54,11 +55,11 @@ None.
   something was done. A redirect or any 5xx takes the name, even a 503 with Retry-After.
 - A batch that never needed a call leaves its name free once sent/ is cleared. One that needs none
   after an unconfirmed try keeps its name for good.
-- A batch whose file in tried/ is damaged is held. If that file can't be saved, the run stops.
+- A batch whose file in tried/ is damaged is held, even if it's in sent/ too. If that file can't be
+  saved, the run stops.
 - If a batch's file is replaced or removed while it's being sent, sent/ gets a copy of the version
-  that was read, which only its owner can read. A replacement is held. A batch that's removed during
-  a run but before its turn isn't sent, and is reported as held.
-- A queued batch with the name of one in sent/ is removed if they're identical, and otherwise held.
+  that was read. A replacement is held. A batch that's removed during a run but before its turn isn't
+  sent, and is reported as held.
 - A call is tried up to four times, within three minutes.
 - `sync`, `lift` and `import` wait for each other, even in a dry run. `why` and `export` don't wait.
 - Only `sync` pulls. `why`, `lift` and `export` refuse a folder that has no list. Every command

@@ -94,11 +94,21 @@ a later try is refused, and after a run that's killed during the call.
 - A batch that only ever got 4xx answers can be corrected under its name.
 - A confirmed name stays taken after data/sent/ is cleared. A new batch of that name is held,
   whatever is in it.
+- A queued batch with the name of one in data/sent/ is dropped as `already sent` only if it matches
+  both that file and the name's record. Otherwise it's held, but for the first limit below.
 
 This is recorded in data/tried/, which has a small file for each name. Don't clear that folder.
 
+The file in data/sent/ is a copy of the bytes that were read for sending, which only its owner can
+read. So a batch can be queued as a link, and its draft can be used again.
+
 ## Limits
 
+- If a queued batch matches its file in sent/ and its name has no record, `sync` can't tell whether
+  it went out. It may have needed no call, or been sent before the folder had tried/. It's held,
+  unless everyone in it is suppressed, when it leaves with its ordinary line. Rename it to send it.
+- A record shows that a batch was tried, and not that it arrived. One that was never confirmed, and
+  then moved to sent/ because everyone in it was suppressed, is `already sent` if it's queued again.
 - A data folder doesn't know the names that other data folders have used, or those of batches that
   were tried before it had tried/ and aren't in sent/. If you give other contents such a name, the
   provider may drop them while `sync` reports them as submitted.
@@ -159,7 +169,8 @@ The rules about a whole run are at the end of src/main.stet, and hold for every 
 **Proved of the queue:** a batch moves to sent/ only if the provider has confirmed it, or everyone
 in it is suppressed. What goes there is the version that was read for sending, even if its file was
 replaced or removed during the call. If `sync` exits with 0, every batch that it listed has left
-the queue. That includes any that it dropped as already sent, and recognizing those is only tested.
+the queue. One leaves only if sent/ has a copy of it. Unless this run had it confirmed, or found
+everyone in it suppressed, its name's record also has to have the hash of those very bytes.
 
 **Proved of a batch's name:**
 - Before a batch is submitted, a record of its name and its contents' hash is saved in tried/.
@@ -215,11 +226,8 @@ make a request.
   retried for three minutes.
 - If an unconfirmed try did get through, the mail went to that try's recipients, whoever is in the
   retry.
-- They don't cover links, or edits to the files in sent/. A queued link is moved there as a link, so
-  sent/ may not keep what was sent. If a file in sent/ is changed, even through a hard link, a queued
-  batch that matches it is dropped as already sent, though it never was.
-- A file that's replaced in the moment between its last reading and its move or removal isn't
-  noticed, so the new version leaves the queue unsent.
+- A file that's replaced in the moment between its last reading and its removal isn't noticed, so
+  the new version is removed unsent.
 - An event only counts for a recipient with the same normalized address.
 - They don't say that a run finishes, or that a good batch is never held.
 
@@ -231,7 +239,8 @@ recipient and every copy is a plain address.
 - which addresses count as plain, and finding them in an event's address
 - which URL and token each server gets, telling URLs apart by their SHA-256 hashes, how a cursor
   goes into a URL, and the files' paths
-- which files count as batches, their order, recognizing one in sent/, and that each gets there
+- which files count as batches, their order, noticing that sent/ has one's name, and batches that
+  are links
 - that the list and tried/ survive kills, power cuts and runs at the same time
 - that every good batch goes out, and only once, which also depends on the provider's keys
 - retries and the rate limit

@@ -413,29 +413,35 @@ claim before services.Services.submit(_, name, _) {
 }
 
 // A batch moves to sent/ only if the provider has confirmed it, or everyone in it is suppressed.
-claim before queue.mark_sent(_, name, _) {
-  services.Services.submit(name: name) returned :confirmed
-    or (last store.save(_, saved) returned _
-      and last queue.load(_, loaded_name) returned queued
-      and loaded_name == name
-      and every recipient in queued.batch.recipients { saved.list.suppresses(recipient) })
-}
-
 // What goes there is the batch that was loaded, and not one that has taken its name since.
-claim before queue.mark_sent(_, name, contents) {
-  last queue.load(_, loaded_name) returned queued
+claim before queue.mark_sent(_, name, contents) { is_done(name, contents) }
+
+spec fn is_done(name: Str, contents: [u8]) -> Bool {
+  last store.save(_, saved) returned _
+    and last queue.load(_, loaded_name) returned queued
     and loaded_name == name
     and queued.contents == contents
+    and (services.Services.submit(name: name) returned :confirmed
+      or every recipient in queued.batch.recipients { saved.list.suppresses(recipient) })
 }
 
 // A batch is removed only if sent/ has a copy.
-claim before queue.remove(_, name) {
-  last queue.standing(_, checked_name) returned :already_sent and checked_name == name
+claim before queue.remove(_, name, contents) {
+  (last queue.mark_sent(_, copied_name, copied) returned _
+      and copied_name == name
+      and copied == contents)
+    or (last queue.standing(_, checked_name) returned :same(sent)
+      and checked_name == name
+      and sent == contents)
 }
 
-// A file in sent/ doesn't show that there was a call. Only a name's record does.
-claim before queue.remove(_, name) {
-  last marks.load(_, marked_name) returned earlier and marked_name == name and earlier is not none
+// That doesn't show that there was a call. So those very bytes have to have been tried under its
+// name, unless this run has seen them through.
+claim before queue.remove(_, name, contents) {
+  (last marks.load(_, marked_name) returned some(mark)
+      and marked_name == name
+      and mark.sha256 == marks.open_for(contents).sha256)
+    or is_done(name, contents)
 }
 
 // ## Rules: a batch's name

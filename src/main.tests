@@ -589,7 +589,8 @@ fn enqueue(name: Str, recipients: [Text]) {
   write_file("data/queue/{name}", batch_json(recipients))
 }
 
-fn is_queued(name: Str) -> Bool { read_file("data/queue/{name}") is not none }
+// `read_file` would miss a link.
+fn is_queued(name: Str) -> Bool { io.exists("data/queue/{name}") }
 
 fn with_services(scene: fn()) {
   settings: [Str] = [
@@ -1106,11 +1107,15 @@ test "a batch isn't tried again more than three minutes after it was filtered" {
 
 test "a batch that's in both folders isn't submitted again" {
   with_services(() => {
-    expect run_command("sync").exit_code == 0
+    enqueue("1.json", ["cat@example.com"])
+    Peers.answers = List.filled(4, each(Answer.accepted, Answer.failed_late))
+    _ = run_command("sync")
+
+    // A run that dies during the move may or may not have closed the name.
     enqueue("1.json", ["cat@example.com"])
     write_file("data/sent/1.json", batch_json(["cat@example.com"]))
-    expect run_command("sync") == CommandResult { stdout: "1.json: already sent\n" }
-    expect Peers.sent.is_empty() and not is_queued("1.json")
+    expect sync_posts() == (CommandResult { stdout: "1.json: already sent\n" }, [])
+    expect not is_queued("1.json")
   })
 }
 
@@ -1580,9 +1585,9 @@ test "a batch that's held with a copy, even because of it, can be retried with n
 
 test "copies don't change the line of a batch that's held, or was already sent" {
   with_services(() => {
+    enqueue("1.json", ["cat@example.com"])
     expect run_command("sync").exit_code == 0
     enqueue("1.json", ["cat@example.com"])
-    write_file("data/sent/1.json", batch_json(["cat@example.com"]))
     enqueue("2.json", ["refused@example.com"])
     expect run_command("sync {copy_to_archive}") == CommandResult {
       exit_code: 1,

@@ -39,64 +39,66 @@ pub fn load(folder: Path, name: Str) -> Loaded {
   Loaded { batch: batch.parse(contents), contents }
 }
 
-// How a queued batch compares with the one of that name in sent/.
-pub type Standing = new | already_sent | name_reused
+// How a queued batch compares with the one of that name in sent/. That they're the same doesn't
+// show that it went out, since it may have needed no call, or the file there may have been edited.
+pub type Standing = new | same(contents: List<u8>) | name_reused
 
 pub fn standing(folder: Path, name: Str) -> Standing {
+  claim if succeeds and result is :same(contents) {
+    any io.read(path, _) returned sent { path == sent_file(folder, name) and sent == contents }
+  }
+
   if not io.exists(sent_file(folder, name)) { return :new }
 
-  // A batch that was a link may lead nowhere from sent/, but its name is still taken.
+  // An earlier release moved links to sent/. One may lead nowhere, but its name is still taken.
   sent = io.read(sent_file(folder, name)) catch io.Error { reason: :missing, .. } {
     return :name_reused
   }
 
-  if sent == io.read(queued_file(folder, name)) { :already_sent } else { :name_reused }
+  if sent == io.read(queued_file(folder, name)) { :same(sent) } else { :name_reused }
 }
 
-// Takes a batch that's in sent/ already out of the queue.
-pub fn remove(folder: Path, name: Str) {
-  claim before io.remove(_, _) { marks.close(folder, name) returned _ }
+// Puts a batch's contents in sent/. That's a copy, since the queued file may be a link to a draft
+// that will change. It's private, since the original's permissions may have gone.
+pub fn mark_sent(folder: Path, name: Str, contents: [u8]) {
+  claim if succeeds { io.save_private returned _ }
+  claim before io.save_private(path, saved) {
+    path == sent_file(folder, name) and saved == contents
+  }
 
-  marks.close(folder, name)
-  io.remove(queued_file(folder, name))
+  claim never uses files except [io.save_private]
+
+  io.save_private(sent_file(folder, name), contents)
 }
 
 // Whether a batch that's done is out of the queue, or another has taken its name there.
 pub type Departure = left_queue | replaced
 
-// Puts the batch that was loaded with these contents in sent/. Whoever writes batches doesn't take
-// the lock, so its file may have been replaced or removed since.
-pub fn mark_sent(folder: Path, name: Str, contents: [u8]) -> Departure {
-  // Nothing else is put there, so a file is only moved if it has just been seen to be that batch.
-  claim before io.rename(from, _, _) {
-    last io.read(path, _) returned seen and path == from and seen == contents
+// Takes the batch that has these contents out of the queue. Whoever writes batches doesn't take the
+// lock, so its file may have been replaced or removed since it was read.
+pub fn remove(folder: Path, name: Str, contents: [u8]) -> Departure {
+  // A file is only removed if it has just been seen to be that batch.
+  claim before io.remove(removed, _) {
+    last io.read(path, _) returned seen and path == removed and seen == contents
   }
 
-  claim before io.save_private(_, saved) { saved == contents }
-  claim never uses files except [files.read, io.rename, io.save_private, marks.close]
+  claim never uses files except [files.read, io.remove, marks.close]
 
   // Its name is closed before it leaves the queue.
-  claim before io.rename(_, _, _) { marks.close(folder, name) returned _ }
+  claim before io.remove(_, _) { marks.close(folder, name) returned _ }
   claim if succeeds { marks.close(folder, name) returned _ }
 
-  // It has left the queue only if it was moved, or its file is gone.
+  // It has left the queue only if it was removed, or its file is gone.
   claim if succeeds and result is :left_queue {
-    io.rename returned _ or io.read failed io.Error { reason: :missing, .. }
+    io.remove returned _ or io.read failed io.Error { reason: :missing, .. }
   }
 
-  // The copy comes first, so that a run that dies after closing the name leaves a batch that the
-  // next one knows to be done. It's private, since the original's permissions may have gone.
-  io.save_private(sent_file(folder, name), contents)
   marks.close(folder, name)
-
-  queued: List<u8>? = io.read(queued_file(folder, name)) catch io.Error { reason: :missing, .. } {
-    none
-  }
-
-  if queued is some(seen) and seen == contents {
-    io.rename(queued_file(folder, name), sent_file(folder, name))
+  queued = io.read(queued_file(folder, name)) catch io.Error { reason: :missing, .. } {
     return :left_queue
   }
 
-  if queued is none { :left_queue } else { :replaced }
+  if queued != contents { return :replaced }
+  io.remove(queued_file(folder, name))
+  :left_queue
 }

@@ -6,13 +6,9 @@ with Fs, Disk, FileInfo, FileControl = FakeDisk.new()
 const to_cat =
   `{"from":"a@example.com","subject":"Hi","body":"News","recipients":["cat@example.com"]}`
 
-test "a name stays taken if its batch was a link, which leads nowhere from sent/" {
+test "a name stays taken if an earlier release left a link in sent/ that leads nowhere" {
   create("data")
-  io.save("data/queue/draft", to_cat)
-  file_details.make_symlink("draft", "data/queue/1.json")
-  expect standing("data", "1.json") == :new
-  expect mark_sent("data", "1.json", load("data", "1.json").contents) == :left_queue
-
-  io.save("data/queue/1.json", to_cat.replace("cat", "dan"))
+  file_details.make_symlink("draft", "data/sent/1.json")
+  io.save("data/queue/1.json", to_cat)
   expect standing("data", "1.json") == :name_reused
 }

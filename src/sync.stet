@@ -247,9 +247,11 @@ fn Run.save(edit self, is_behind: Bool) {
 const name_was_used: LogLine = "another batch with that name was already sent"
 const name_was_tried: LogLine = "an earlier version may have been sent under that name"
 
+const cannot_tell: LogLine =
+  "it matches the file in sent/, but tried/ has no record of whether it went out"
+
 spec fn has_left_queue(batch_name: Str) -> Bool {
-  queue.mark_sent(name: batch_name) returned :left_queue
-    or queue.remove(name: batch_name) returned _
+  queue.remove(name: batch_name) returned :left_queue
 }
 
 fn Run.send(self, name: Str) -> Outcome {
@@ -261,16 +263,15 @@ fn Run.send(self, name: Str) -> Outcome {
   earlier = marks.load(@folder, name) catch e { return :held("{e}") }
 
   // A power cut during the move to sent/ can leave a batch in both folders.
-  if standing is :already_sent {
-    queue.remove(@folder, name)
-    report(name, "already sent")
-    return :done
+  if standing is :same(contents) and earlier is some(taken) {
+    if taken.sha256 != marks.open_for(contents).sha256 { return :held(name_was_tried) }
+    return @finish(name, contents, "already sent")
   }
 
-  @submit(name, earlier)
+  @submit(name, standing, earlier)
 }
 
-fn Run.submit(self, name: Str, earlier: marks.Mark?) -> Outcome {
+fn Run.submit(self, name: Str, standing: queue.Standing, earlier: marks.Mark?) -> Outcome {
   queued = queue.load(@folder, name) catch e {
     // The version that was tried wasn't malformed.
     return :held(if earlier is not none and e is json.Error(_) { name_was_tried } else { "{e}" })
@@ -282,6 +283,12 @@ fn Run.submit(self, name: Str, earlier: marks.Mark?) -> Outcome {
   }
 
   own = queued.batch.filter(@state.list)
+  if standing is :same(contents) {
+    // It has no mark, so it needed no call, or went out before there were marks.
+    if contents != queued.contents { return :held(name_was_used) }
+    if not own.recipients.is_empty() { return :held(cannot_tell) }
+  }
+
   outgoing = own.with_copies(@copies, @state.list)
   if not outgoing.recipients.is_empty() {
     // Even a mark that's there is saved, since the last run may have died before it was durable.
@@ -291,17 +298,23 @@ fn Run.submit(self, name: Str, earlier: marks.Mark?) -> Outcome {
     if reply is :refused(e) | :unclear(e) { return :held("the provider didn't confirm it: {e}") }
   }
 
-  departure = queue.mark_sent(@folder, name, queued.contents)
+  // The copy comes first, so that a run that dies after closing the name leaves a batch that the
+  // next one knows to be done.
+  if standing is :new { queue.mark_sent(@folder, name, queued.contents) }
+
   suppressed = Set.of(queued.batch.recipients).size - own.recipients.size
   copied = outgoing.recipients.size - own.recipients.size
   ending = if @copies.is_empty() { "" } else { ", {copied} copied" }
-  report(name, "{own.recipients.size} submitted, {suppressed} suppressed{ending}")
+  news = "{own.recipients.size} submitted, {suppressed} suppressed{ending}"
+  @finish(name, queued.contents, news)
+}
+
+// Takes a batch that's in sent/ out of the queue, and prints its line.
+fn Run.finish(self, name: Str, contents: [u8], news: Str) -> Outcome {
+  departure = queue.remove(@folder, name, contents)
+  Console.print("{printf.replace_control_chars(name)}: {news}")
   match departure {
     :left_queue => :done
     :replaced => :held("it changed while the earlier version was sent")
   }
-}
-
-fn report(name: Str, news: Str) {
-  Console.print("{printf.replace_control_chars(name)}: {news}")
 }
