@@ -3,6 +3,7 @@ import file_details
 import io
 import json
 import tasks
+import unix
 import server/scenarios {
   Behavior, FakeResponse, PeerRequest, Peers, checkpoint, peer_address, power_loss, set_disk_fault,
   set_peer, set_peer_behavior, CommandResult, check_all_or_nothing, check_concurrent, read_file,
@@ -783,6 +784,40 @@ test "a page that can't be read is asked for again, and isn't skipped" {
     since = checkpoint()
     expect run_command("sync").exit_code == 0 and is_suppressed("bob@example.com")
     expect since.outgoing_calls("GET /events?after=2").size == 1
+  })
+}
+
+// Fills a feed with this many pages of complaints, from 0@SERVICE.example upward.
+fn report_pages(service: Str, count: Int) {
+  for number in 0..count * 2 { report(service, "complaint", "{number}@{service}.example") }
+}
+
+fn stop_sync_after(time: Duration, signal: unix.SignalKind = :kill, options: Str = "") {
+  process = start_command("sync {options}")
+  wait(time)
+  process.signal(signal)
+  expect process.wait_for_exit(1s) is not none
+}
+
+test "a sync that's killed during a long pull keeps most of it, and the next goes on from there" {
+  with_services(() => {
+    report_pages("provider", 100)
+    Peers.feeds["provider"][0] = event_json("complaint", "bob@example.com", 1)
+    enqueue("1.json", ["bob@example.com", "cat@example.com"])
+    since = checkpoint()
+    stop_sync_after(5s)
+    expect since.outgoing_calls("POST").is_empty()
+    pages_read = since.outgoing_calls("GET").size
+
+    stdout = "bob@example.com is suppressed:\n  complaint, last at 2027-02-01T00:00:00.000Z\n"
+    expect run_command("why bob@example.com") == CommandResult { stdout, stderr: may_be_behind }
+
+    // The default rate is ten pages a second.
+    expect feed_requests("sync").count(call => call.starts_with("provider"))
+      <= 100 - pages_read + 20
+    expect Peers.sent["1.json"] == ["cat@example.com"]
+    expect run_command("why bob@example.com") == CommandResult { stdout }
+    expect run_command("export --suppressed").stdout.lines().size == 1 + 200
   })
 }
 
