@@ -821,6 +821,79 @@ test "a sync that's killed during a long pull keeps most of it, and the next goe
   })
 }
 
+type PageCount = Int where 0 <= it <= 30
+type Tenths = Int where 0 <= it <= 80
+
+table Pace | delay: Duration {
+  quick    | 0s
+  steady   | 300ms
+  slow     | 1400ms
+  stalled  | 20s
+}
+
+data Backlog { pages: PageCount, pace: Pace }
+type Stop = killed | terminated | power_cut
+
+fn fill_feed(service: Str, backlog: Backlog) {
+  report_pages(service, backlog.pages)
+  set_peer_behavior(service, Behavior { delay: backlog.pace.delay }, optional: true)
+}
+
+// The complainers on the list from this feed, which have to be those of its first pages.
+fn count_kept(service: Str, exported: Str) -> Int {
+  count = exported.count("@{service}.example")
+  for number in 0..count { expect exported.contains("\n{number}@{service}.example,") }
+  count
+}
+
+test "however a pull is stopped, it loses two seconds at most, and skips nothing" (
+  provider: Backlog,
+  preferences: Backlog,
+  is_rate_low: Bool,
+  tenths: Tenths,
+  stop: Stop,
+) {
+  with_services(() => {
+    expect run_command("sync").exit_code == 0
+    feeds: [(Str, Backlog)] = [("provider", provider), ("preferences", preferences)]
+    for (service, backlog) in feeds { fill_feed(service, backlog) }
+    enqueue("1.json", ["cat@example.com"])
+
+    since = checkpoint()
+    time = 100ms * tenths + if is_rate_low { 5s } else { 0s }
+    signal: unix.SignalKind = if stop is :terminated { :term } else { :kill }
+    stop_sync_after(time, signal, if is_rate_low { "--rate 12" } else { "" })
+    if stop is :power_cut { power_loss() }
+
+    stopped = run_command("export")
+    var kept = 0
+    for (service, backlog) in feeds {
+      pages_due = since.outgoing_calls("GET").count(call => {
+        call.peer == service and call.at + backlog.pace.delay.ms() < since.since + (time - 2s).ms()
+      })
+
+      expect count_kept(service, stopped.stdout) >= 2 * min(pages_due, backlog.pages)
+      kept += count_kept(service, stopped.stdout)
+      set_peer_behavior(service, Behavior {})
+    }
+
+    total = 2 * (provider.pages + preferences.pages)
+    if 0 < kept < total { expect stopped.stderr == may_be_behind }
+    if kept < total { expect since.outgoing_calls("POST").is_empty() }
+
+    // Each feed is asked for the pages that weren't kept, or once to see that there are none.
+    pages_left = feeds.sum(((service, backlog)) => {
+      max(backlog.pages - count_kept(service, stopped.stdout) / 2, 1)
+    })
+
+    expect feed_requests("sync").size == pages_left
+
+    finished = run_command("export")
+    expect finished.stderr == "" and finished.stdout.lines().size == 1 + total
+    expect Peers.sent["1.json"] == ["cat@example.com"]
+  })
+}
+
 test "a feed that never moves on is refused" {
   with_services(() => {
     set_peer_behavior("provider", Behavior { body: `{"events":[],"cursor":"0","has_more":true}` })
