@@ -12,7 +12,8 @@ None.
 5. Normalizing an address lowercases its domain, leaves its local part unchanged, and gives the same
    result when applied twice.
 6. Everyone in a batch who isn't suppressed gets it, and nobody gets it twice.
-7. Both feeds are read to their ends before each batch, and no page is skipped.
+7. Both feeds are read to their ends before each batch, and no page is skipped, however a pull is
+   stopped.
 8. A save never loses an event or a sign-up that an earlier run saved.
 9. An event counts for every plain address in it, and for no other.
 10. After a feed's URL changes, none of its events is skipped, and no saved one is lost.
@@ -38,6 +39,7 @@ None.
 - Soft bounces for one address at the same instant are kept as one.
 - A page with an unknown event type or a missing field stops the run, since it may hide a complaint.
   The pages before it are kept.
+- A pull that's stopped before it has saved anything leaves the list as it was, with no new warning.
 - Any change to a URL's text, even its query or a final slash, makes it another URL. A new token
   doesn't. A feed's old position is kept until the new URL has given one.
 - An event that an earlier release saved under its whole text, such as `rfc822; ann@example.com`,

@@ -45,9 +45,12 @@ Build it with `stet release -o out/syncer`, and ship the whole of out/. Then:
   did so, and is required, so that an unsubscribe made since then still stands.
 - A feed whose URL has changed is read from its beginning, and the list keeps all that it had. A
   list from a release that didn't record the URLs has both feeds read from their beginnings once.
-- After a `sync` fails to read a feed, or `import --new` starts a list, the commands other than
-  `sync` warn on standard error that the list may be behind, until a `sync` has read both feeds to
-  their ends.
+- A long pull saves the list as it goes, even while it waits for a server. If it's stopped or killed,
+  it loses at most the pages of its last two seconds of pulling, and the next goes on from the rest.
+  The time that a save takes isn't counted in those.
+- After a `sync` saves the list partway or fails to read a feed, or `import --new` starts a list, the
+  commands other than `sync` warn on standard error that the list may be behind, until a `sync` has
+  read both feeds to their ends.
 - `--data DIR` uses another folder in place of data/. The list is its suppressions.json.
 
 | Exit code | Meaning |
@@ -182,7 +185,7 @@ everyone in it suppressed, its name's record also has to have the hash of those 
 - A record is removed only if it wasn't there before the call, and each try was refused. Which
   answers count as refusals is only tested.
 
-**Proved of each list that's saved,** even after a feed has failed:
+**Proved of each list that's saved,** even during a pull or after a feed has failed:
 - It keeps every event that was loaded, has every one that was pulled or read from an imported file,
   and has no others. An address's latest complaint, hard bounce or unsubscribe stands for the
   earlier ones of its kind.
@@ -243,6 +246,7 @@ recipient and every copy is a plain address.
   are links
 - that the list and tried/ survive kills, power cuts and runs at the same time
 - that every good batch goes out, and only once, which also depends on the provider's keys
+- that a stopped pull loses two seconds at most
 - retries and the rate limit
 - which rows are bad and their line numbers, an import's counts, and an export's order
 - what the commands print, and their other exit codes

@@ -80,7 +80,7 @@ fn run_sync(folder: Path, given: Sync) -> u8 {
 }
 
 // An operator mustn't be led to think that nobody is suppressed, by naming the wrong folder or by
-// a feed that couldn't be read.
+// a feed that hasn't been read to its end.
 fn load_existing(folder: Path) -> store.State {
   state = store.load(folder) else fail Refusal.no_list
   warn_if_behind(state)
@@ -89,9 +89,7 @@ fn load_existing(folder: Path) -> store.State {
 
 fn warn_if_behind(state: store.State) {
   if state.is_behind {
-    Log.line(
-      "syncer: the list may be behind, since the last sync couldn't read a feed, or it's new"
-    )
+    Log.line("syncer: the list may be behind, until a sync has read both feeds to their ends")
   }
 }
 

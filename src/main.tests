@@ -731,7 +731,7 @@ test "what was pulled before a feed failed is kept" {
 }
 
 const may_be_behind =
-  "syncer: the list may be behind, since the last sync couldn't read a feed, or it's new\n"
+  "syncer: the list may be behind, until a sync has read both feeds to their ends\n"
 
 test "why and lift warn after a feed has failed, until a sync has read both" {
   with_services(() => {

@@ -11,7 +11,7 @@ pub data State {
   provider_url_hash: UrlHash = "",
   preferences_url_hash: UrlHash = "",
   list: Suppressions = Suppressions.new(),
-  is_behind: Bool = false,  // a feed failed or an import began it, and no sync has read both since
+  is_behind: Bool = false,  // a pull stopped short or an import began it, and none has ended since
 }
 
 pub State is Json { is_saved = true }

@@ -26,13 +26,19 @@ pub FeedFailure is Shown {
 // The list is missing from a folder that may have sent batches.
 pub data LostList {}
 
-// `is_saved` is true if this run has saved `state` and hasn't changed it since.
+// How long a page may wait to be saved. A stopped pull may lose two seconds' worth, and a large
+// list takes a good part of the rest to save.
+const save_delay = 1500ms
+
+// `is_saved` is true if this run has saved `state` and hasn't changed it since. `save_by` is when
+// the oldest page that isn't saved falls due.
 type Run {
   folder: Path,
   services: Services,
   copies: List<Address>,
   state: State,
   is_saved: Bool = false,
+  save_by: MonotonicTime? = none,
 }
 
 // What became of a batch. One that's held stays in the queue, and doesn't stop the others.
@@ -211,20 +217,25 @@ fn Run.pull(edit self, source: Source) {
 
   claim includes_all_pulled(@state.list) and @state.list.only_adds_to(old @state.list)
   claim adds_only_pulled(@state.list, old @state.list)
-  claim if @is_saved { old @is_saved and identical(@state, old @state) }
+  claim if succeeds and @is_saved {
+    was_last_saved(@state)
+      or (store.save never called and old @is_saved and identical(@state, old @state))
+  }
 
+  servers = copy @services
   var visited = Set<Text>()
   loop {
     cursor = @cursor(source)
     if visited.has(cursor) { fail FeedFailure.stuck(source) }
     visited.add(cursor)
 
-    page = feed.fetch_page(@services, source, cursor) catch e {
+    page = feed.fetch_page(servers, source, cursor, () => @save_when_due()) catch error.Error(e) {
       fail FeedFailure.unreadable(source, e)
     }
 
     if not page.events.is_empty() or page.cursor != cursor {
       @is_saved = false
+      @save_by = @save_by else (Clock.monotonic() + save_delay)
       @state.list.merge_all(page.events)
       url_hash = @services.server(source).url_hash
       @state.set_position(source, Position { cursor: page.cursor, url_hash })
@@ -234,12 +245,22 @@ fn Run.pull(edit self, source: Source) {
   }
 }
 
+// Waits until `save_by`, and saves. A cancel only counts before then, or a feed that answers at
+// once could put the save off again and again.
+fn Run.save_when_due(edit self) {
+  due = @save_by else return
+  if tasks.sleep(due - Clock.monotonic()) is :woke or Clock.monotonic() >= due {
+    tasks.uncanceled(forever, () => @save(is_behind: true))
+  }
+}
+
 // A run saves at least once, since the last one may have died before its save was durable.
 fn Run.save(edit self, is_behind: Bool) {
   if @is_saved and @state.is_behind == is_behind { return }
   @state.is_behind = is_behind
   store.save(@folder, @state)
   @is_saved = true
+  @save_by = none
 }
 
 // ## Sending
