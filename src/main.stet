@@ -93,6 +93,13 @@ fn warn_if_behind(state: store.State) {
   }
 }
 
+// The rules name this and not the clock, which a pull's other task reads too.
+fn current_time() -> Moment {
+  claim last Clock.now() returned now and result == now
+
+  Clock.now()
+}
+
 fn why(folder: Path, subject: Address) -> u8 {
   Console.print(explain(subject, load_existing(folder).list.history(subject)))
   0
@@ -109,7 +116,7 @@ fn lift(folder: Path, person: Address, signed_up_at: Moment) -> u8 {
   }
 
   // Such a sign-up would cancel unsubscribes that haven't happened yet.
-  if signed_up_at > Clock.now() { fail Refusal.future_sign_up }
+  if signed_up_at > current_time() { fail Refusal.future_sign_up }
 
   _lock = store.lock(folder)
   var state = load_existing(folder)
@@ -129,7 +136,7 @@ fn import_file(folder: Path, file: cli.File, given: Import) -> u8 {
   claim store.save.calls.size <= 1
   claim if succeeds and not given.dry_run { store.save returned _ }
 
-  rows = sheet.read(io.read(file.path()), Clock.now())
+  rows = sheet.read(io.read(file.path()), current_time())
 
   if given.new and not given.dry_run { store.create_folder(folder) }
   _lock: io.Lock? = store.lock(folder) catch io.Error { reason: :missing, .. } {
@@ -320,7 +327,7 @@ claim before store.save(_, saved) {
 
 // Whether the command line gave this sign-up and its time, which isn't in the future.
 spec fn was_asked_to_lift(person: Address, at: Moment) -> Bool {
-  (any Clock.now() returned now { at <= now })
+  (any current_time() returned now { at <= now })
     and any cli.read<Options>(_, _, _, _, _) returned options {
       options.command is :lift(text, given)
         and Str(person) == address.normalized(text)
@@ -330,7 +337,7 @@ spec fn was_asked_to_lift(person: Address, at: Moment) -> Bool {
 
 // Whether the imported file has this sign-up, which isn't in the future.
 spec fn was_imported(person: Address, at: Moment) -> Bool {
-  (any Clock.now() returned now { at <= now })
+  (any current_time() returned now { at <= now })
     and last sheet.read returned rows
     and rows.entries.has(entries.Entry { address: person, kind: :sign_up, at })
 }
@@ -350,12 +357,7 @@ spec fn has_list_or_may_start_one() -> Bool {
 }
 
 // The list was loaded just once, from the folder that it's saved in, and after that was locked.
-claim before store.save(folder, _) {
-  store.load.calls.size == 1
-    and store.load(folder) returned _
-    and store.lock(folder) returned _
-    and after store.lock(_) returned _ { store.load called }
-}
+claim before store.save(folder, _) { store.was_loaded_locked(folder) }
 
 // ## Rules: who gets mail
 

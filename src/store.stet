@@ -44,6 +44,14 @@ pub fn create_folder(folder: Path) { io.make_folders(folder) }
 // Keeps out every other run that would change the folder, until the result is dropped.
 pub fn lock(folder: Path) -> io.Lock { io.lock("{folder}/") }
 
+// Whether the list has been loaded just once, from this folder, and after that was locked.
+pub spec fn was_loaded_locked(folder: Path) -> Bool {
+  load.calls.size == 1
+    and load(folder) returned _
+    and lock(folder) returned _
+    and after lock(_) returned _ { load called }
+}
+
 fn list_file(folder: Path) -> Path { "{folder}/suppressions.json" }
 
 // Returns none if no list has been saved yet. A damaged list is never taken for an empty one.

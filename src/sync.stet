@@ -57,6 +57,14 @@ pub fn sync(
     last queue.names returned names and every name in names { has_left_queue(name) }
   }
 
+  // Main's rules about what's saved are proved from this one, and not from the code of a pull.
+  claim before store.save(saved_in, saved) {
+    store.was_loaded_locked(saved_in)
+      and last store.load returned loaded
+      and may_be_saved(saved, store.or_empty(loaded))
+      and (loaded is not none or may_rebuild or last queue.may_have_sent_any returned false)
+  }
+
   queue.create(folder)
   _lock = store.lock(folder)
 
@@ -149,6 +157,21 @@ pub spec fn is_kept_or_given(feed_source: Source, state: State, earlier: State) 
     }
 }
 
+// Whether the state is an earlier one, with the events and a position of the pages pulled so far.
+spec fn has_just_what_was_pulled(state: State, earlier: State) -> Bool {
+  includes_all_pulled(state.list)
+    and state.list.only_adds_to(earlier.list)
+    and adds_only_pulled(state.list, earlier.list)
+    and every source: Source { is_kept_or_given(source, state, earlier) }
+}
+
+// Whether it's also marked as behind, unless both feeds have been read.
+spec fn may_be_saved(state: State, earlier: State) -> Bool {
+  has_just_what_was_pulled(state, earlier)
+    and feed.fetch_page called
+    and (state.is_behind or has_read_both_feeds())
+}
+
 spec fn was_last_saved(state: State) -> Bool {
   last store.save(_, saved) returned _ and identical(saved, state)
 }
@@ -161,7 +184,9 @@ fn Run.cursor(self, source: Source) -> Text {
 
 // Pulls both feeds to their ends, and saves what they said.
 fn Run.catch_up(edit self) {
-  claim if succeeds { has_read_both_feeds() }
+  require @save_by is none
+
+  claim if succeeds { has_read_both_feeds() and @save_by is none }
   claim before feed.fetch_page(servers, source, from) {
     identical(servers, old @services) and is_position(source, from, (old self).cursor(source))
   }
@@ -182,6 +207,10 @@ fn Run.catch_up(edit self) {
   claim if succeeds {
     was_last_saved(@state)
       or (store.save never called and old @is_saved and identical(@state, old @state))
+  }
+
+  claim before store.save(folder, saved) {
+    folder == old @folder and may_be_saved(saved, old @state)
   }
 
   {
@@ -222,9 +251,19 @@ fn Run.pull(edit self, source: Source) {
       or (store.save never called and old @is_saved and identical(@state, old @state))
   }
 
+  claim before store.save(folder, saved) {
+    folder == old @folder
+      and has_just_what_was_pulled(saved, old @state)
+      and (feed.fetch_page called or old @save_by is not none)
+      and saved.is_behind
+  }
+
   servers = copy @services
   var visited = Set<Text>()
   loop {
+    invariant has_just_what_was_pulled(@state, old @state)
+    invariant feed.fetch_page called or @save_by == old @save_by
+
     cursor = @cursor(source)
     if visited.has(cursor) { fail FeedFailure.stuck(source) }
     visited.add(cursor)
@@ -256,11 +295,11 @@ fn Run.save_when_due(edit self) {
 
 // A run saves at least once, since the last one may have died before its save was durable.
 fn Run.save(edit self, is_behind: Bool) {
+  @save_by = none
   if @is_saved and @state.is_behind == is_behind { return }
   @state.is_behind = is_behind
   store.save(@folder, @state)
   @is_saved = true
-  @save_by = none
 }
 
 // ## Sending
