@@ -66,3 +66,9 @@ assert run("large", "import", "large.csv").stdout == summary.format(ADDRESSES, 0
 assert run("large", "export").stdout == to_csv(rows)
 assert run("large", "export", "--suppressed").stdout == "address,reason\n" + "".join(reasons)
 assert run("large", "import", "undated.csv", exit_code=2).stderr.count("syncer: line ") == ADDRESSES
+
+# However many reports there are of two soft bounces, they count as two.
+times = (f"2020-01-01T00:00:0{n % 2}.{n:06}Z" for n in range(100_000))
+write("repeats.csv", "address,type,at\n" + "".join(f"bob@example.com,soft_bounce,{at}\n" for at in times))
+counts = run("repeats", "import", "--new", "repeats.csv").stdout
+assert counts == "repeats.csv: 100000 read, 0 newly suppressed, 0 no longer suppressed\n"

@@ -4,6 +4,7 @@
 import http.server
 import json
 import os
+import pathlib
 import subprocess
 import sys
 import threading
@@ -14,6 +15,8 @@ EVENTS = int(sys.argv[1]) if len(sys.argv) > 1 else 100_000
 PAGE_SIZE = 5_000
 KINDS = ["complaint", "hard_bounce", "unsubscribe", "soft_bounce"]
 submitted = {}
+preferences_may_answer = threading.Event()
+preferences_may_answer.set()
 
 
 def event(number):
@@ -24,6 +27,9 @@ class Services(http.server.BaseHTTPRequestHandler):
     def do_GET(self):
         url = urllib.parse.urlparse(self.path)
         total = {"/provider/events": EVENTS, "/preferences/events": 0}[url.path]
+        if url.path == "/preferences/events" and not preferences_may_answer.is_set():
+            preferences_may_answer.wait(30)
+            return
         start = int(urllib.parse.parse_qs(url.query).get("after", ["0"])[0])
         end = min(start + PAGE_SIZE, total)
         self.reply({"events": [event(n) for n in range(start, end)], "cursor": str(end), "has_more": end < total})
@@ -105,3 +111,22 @@ os.remove(f"mail/sent/{longest}")
 enqueue(longest, [3])
 held = f'syncer: "{longest}" stays in the queue: another batch with that name was already sent\n'
 assert run("sync", exit_code=1, stderr=held) == ""
+
+# A pull that's killed while a feed keeps it waiting has saved the pages before that.
+EVENTS += PAGE_SIZE
+preferences_may_answer.clear()
+stalled = subprocess.Popen([os.environ["PROGRAM"], "--data", "mail", "sync"], env={**os.environ, **settings})
+try:
+    deadline = time.monotonic() + 20
+    while f"User{EVENTS - 1}@" not in pathlib.Path("mail/suppressions.json").read_text():
+        assert time.monotonic() < deadline, "the last page wasn't saved"
+        time.sleep(0.2)
+finally:
+    stalled.kill()
+    stalled.wait()
+
+behind = "syncer: the list may be behind, until a sync has read both feeds to their ends\n"
+assert run("why", "User0@example.com", stderr=behind) == complained
+preferences_may_answer.set()
+assert run("sync", exit_code=1, stderr=held) == ""
+assert run("why", "User0@example.com") == complained
