@@ -1791,6 +1791,32 @@ test "whatever fails, nothing goes out before the list is saved, and the next ru
   })
 }
 
+test "whatever fails during a pull that saves as it goes, no page is skipped" {
+  with_services(() => {
+    fill_feed("provider", Backlog { pages: 4, pace: :slow })
+    enqueue("1.json", ["cat@example.com"])
+    _ = simulate(() => run_command("sync"))
+    power_loss()
+
+    kept = count_kept("provider", run_command("export").stdout)
+    expect kept == 8 or Peers.sent.is_empty()
+    expect run_command("sync").exit_code == 0
+    expect count_kept("provider", run_command("export").stdout) == 8
+  })
+}
+
+test "a pull stops as soon as it can't save, and doesn't blame the feed" {
+  with_services(() => {
+    expect run_command("sync").exit_code == 0
+    report_pages("provider", 100)
+    set_disk_fault(:full)
+    since = checkpoint()
+    run = run_command("sync")
+    expect run.exit_code == 2 and run.stderr.contains("suppressions.json")
+    expect since.outgoing_calls("GET").size <= 20
+  })
+}
+
 test "nothing is submitted if the list can't be saved" {
   with_two_batches(() => {
     // The folders exist, so the save is the first write.

@@ -258,7 +258,7 @@ fn Run.pull(edit self, source: Source) {
       and saved.is_behind
   }
 
-  servers = copy @services
+  servers = copy @services  // The run changes while a request is under way.
   var visited = Set<Text>()
   loop {
     invariant has_just_what_was_pulled(@state, old @state)
