@@ -60,8 +60,8 @@ None.
 - A batch whose file in tried/ is damaged is held, even if it's in sent/ too. If that file can't be
   saved, the run stops.
 - If a batch's file is replaced or removed while it's being sent, sent/ gets a copy of the version
-  that was read. A replacement is held. A batch that's removed during a run but before its turn isn't
-  sent, and is reported as held.
+  that was read. A replacement is held. A batch that's removed during a run but before its turn
+  isn't sent, and is reported as held.
 - A call is tried up to four times, within three minutes.
 - `sync`, `lift` and `import` wait for each other, even in a dry run. `why` and `export` don't wait.
 - Only `sync` pulls. `why`, `lift` and `export` refuse a folder that has no list. Every command

@@ -45,12 +45,12 @@ Build it with `stet release -o out/syncer`, and ship the whole of out/. Then:
   did so, and is required, so that an unsubscribe made since then still stands.
 - A feed whose URL has changed is read from its beginning, and the list keeps all that it had. A
   list from a release that didn't record the URLs has both feeds read from their beginnings once.
-- A long pull saves the list as it goes, even while it waits for a server. If it's stopped or killed,
-  it loses at most the pages of its last two seconds of pulling, and the next goes on from the rest.
-  The time that a save takes isn't counted in those.
-- After a `sync` saves the list partway or fails to read a feed, or `import --new` starts a list, the
-  commands other than `sync` warn on standard error that the list may be behind, until a `sync` has
-  read both feeds to their ends.
+- A long pull saves the list as it goes, even while it waits for a server. If it's stopped or
+  killed, it loses at most the pages of its last two seconds of pulling, which don't include time
+  spent saving. The next `sync` goes on from the pages that were kept.
+- After a `sync` saves the list partway or fails to read a feed, or `import --new` starts a list,
+  the commands other than `sync` warn on standard error that the list may be behind, until a `sync`
+  has read both feeds to their ends.
 - `--data DIR` uses another folder in place of data/. The list is its suppressions.json.
 
 | Exit code | Meaning |
@@ -98,12 +98,13 @@ a later try is refused, and after a run that's killed during the call.
 - A confirmed name stays taken after data/sent/ is cleared. A new batch of that name is held,
   whatever is in it.
 - A queued batch with the name of one in data/sent/ is dropped as `already sent` only if it matches
-  both that file and the name's record. Otherwise it's held, but for the first limit below.
+  both that file and the name's record. If it differs from either, it's held. The first limit below
+  says what happens if there's no record.
 
 This is recorded in data/tried/, which has a small file for each name. Don't clear that folder.
 
 The file in data/sent/ is a copy of the bytes that were read for sending, which only its owner can
-read. So a batch can be queued as a link, and its draft can be used again.
+read. So a batch can be queued with `ln`, and its draft can be used again.
 
 ## Limits
 
