@@ -498,6 +498,100 @@ test "a list that's already saved counts its soft bounces by the second too" {
   })
 }
 
+const list_from_earlier_release = """
+  \{"provider_cursor":"c4","preferences_cursor":"c9","list":\{"histories":\{
+    "cat@example.com":\{"unsubscribed_at":"2026-03-01T09:00:00.000Z","soft_bounces":[
+      "2026-02-01T00:00:00.000Z","2026-02-02T00:00:00.000Z","2026-02-03T00:00:00.000Z"
+    ]\},
+    "ann@example.com":\{
+      "complained_at":"2026-01-04T00:00:00.000Z",
+      "hard_bounced_at":"2026-01-05T00:00:00.000Z",
+      "unsubscribed_at":"2026-01-06T00:00:00.000Z",
+      "soft_bounces":[
+        "2026-01-01T00:00:00.000Z","2026-01-03T00:00:00.000Z","2026-01-02T00:00:00.000Z"
+      ]
+    \},
+    "rfc822; bob@example.com":\{"complained_at":"2026-02-01T00:00:00.000Z"\},
+    "dan at example.com":\{"hard_bounced_at":"2026-02-01T00:00:00.000Z"\}
+  \}\}\}
+  """
+
+test "an operator asks about, lifts and exports a list that an earlier release saved" {
+  scenarios.run(main, autostart: false, () => {
+    write_file("data/suppressions.json", list_from_earlier_release)
+    ann: List<Str> = [
+      "ann@example.com is suppressed:",
+      "  complaint, last at 2026-01-04T00:00:00.000Z",
+      "  hard bounce, last at 2026-01-05T00:00:00.000Z",
+      "  unsubscribe, last at 2026-01-06T00:00:00.000Z",
+      "  repeated soft bounces, last at 2026-01-03T00:00:00.000Z",
+    ]
+    expect run_command("why ann@EXAMPLE.com") == CommandResult { stdout: lines(ann) }
+    expect run_command("lift ann@example.com --at 2026-06-01T00:00:00Z")
+      == CommandResult { exit_code: 1, stdout: lines(ann[..3] + ann[4..]) }
+    expect run_command("lift cat@example.com --at 2026-03-01T10:00:00+01:00") == CommandResult {
+      exit_code: 1,
+      stdout: lines([
+        "cat@example.com is suppressed:",
+        "  unsubscribe, last at 2026-03-01T09:00:00.000Z",
+        "  repeated soft bounces, last at 2026-02-03T00:00:00.000Z",
+      ]),
+    }
+
+    list = read_file("data/suppressions.json")
+    expect run_command("lift cat@example.com --at 2099-01-01T00:00:00Z")
+      == refused("--at is in the future")
+    expect read_file("data/suppressions.json") == list
+
+    expect run_command("export") == CommandResult {
+      stdout: lines([
+        "address,type,at",
+        "ann@example.com,complaint,2026-01-04T00:00:00.000Z",
+        "ann@example.com,hard_bounce,2026-01-05T00:00:00.000Z",
+        "ann@example.com,unsubscribe,2026-01-06T00:00:00.000Z",
+        "ann@example.com,soft_bounce,2026-01-01T00:00:00.000Z",
+        "ann@example.com,soft_bounce,2026-01-02T00:00:00.000Z",
+        "ann@example.com,soft_bounce,2026-01-03T00:00:00.000Z",
+        "ann@example.com,sign_up,2026-06-01T00:00:00.000Z",
+        "bob@example.com,complaint,2026-02-01T00:00:00.000Z",
+        "cat@example.com,unsubscribe,2026-03-01T09:00:00.000Z",
+        "cat@example.com,soft_bounce,2026-02-01T00:00:00.000Z",
+        "cat@example.com,soft_bounce,2026-02-02T00:00:00.000Z",
+        "cat@example.com,soft_bounce,2026-02-03T00:00:00.000Z",
+        "cat@example.com,sign_up,2026-03-01T09:00:00.000Z",
+      ]),
+    }
+
+    expect run_command("--data elsewhere why ann@example.com")
+      == refused("the data folder has no suppression list yet")
+  })
+}
+
+test "import --new doesn't replace a file that has cursors and no list" {
+  scenarios.run(main, autostart: false, () => {
+    cursors = `{"provider_cursor":"c4","preferences_cursor":"c9"}`
+    write_file("data/suppressions.json", cursors)
+    write_sheet("one.csv", ["ann@example.com,complaint,2026-01-04T00:00:00Z"])
+    run = run_command("import --new one.csv")
+    expect run.exit_code == 2 and run.stdout == "" and run.stderr.contains("damaged")
+    expect read_file("data/suppressions.json") == cursors
+  })
+}
+
+test "a row with a stray comma starts no list" {
+  scenarios.run(main, autostart: false, () => {
+    rows: [Str] = [
+      "type,at,address",
+      "complaint,2026-01-04T00:00:00Z,ann@example.com",
+      "complaint,2026-01-04T00:00:00Z,bob@example.com,cat@example.com",
+    ]
+    write_file("comma.csv", lines(rows))
+    run = run_command("import --new comma.csv")
+    expect run.exit_code == 2 and run.stdout == "" and run.stderr.contains("line 3")
+    expect io.list_names("data").is_empty()
+  })
+}
+
 fn warned(printed: [Str]) -> CommandResult {
   CommandResult { stdout: lines(printed), stderr: may_be_behind }
 }
