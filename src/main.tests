@@ -1,7 +1,9 @@
 // These tests run the real main on a simulated machine. Each begins on 2027-03-01 at 09:00 UTC.
+import codec
 import file_details
 import io
 import json
+import sha256
 import tasks
 import unix
 import server/scenarios {
@@ -1559,6 +1561,12 @@ test "whatever fails, a batch that the provider would drop isn't reported as sub
 
 // ## A batch that's in sent/ too
 
+// Runs a sync that has to succeed, print just these lines and post just these bodies.
+fn expect_sync(printed: [Str], posts: [Text], options: Str = "") {
+  (run, posted) = sync_posts(options)
+  expect run == CommandResult { stdout: lines(printed) } and posted == posts
+}
+
 // Runs a sync that has to hold just this batch, with no call.
 fn expect_held(name: Str, why: Str) {
   stderr = "syncer: {name} stays in the queue: {why}\n"
@@ -1620,6 +1628,80 @@ test "a copy of a file in sent/ is dropped only if that file is as it was sent" 
     write_file("data/sent/news.json", batch_json(["bob@example.com", "cat@example.com"]))
     io.copy_file("data/sent/news.json", "data/queue/news.json")
     expect_held("news.json", "an earlier version may have been sent under that name")
+  })
+}
+
+type Listing = has_recipient | all_suppressed | malformed
+type InSent = nothing | same_bytes | other_bytes
+type InTried = nothing | open | closed | other_hash | damaged
+type Ending = submitted | nobody_left | already_sent | held(why: Str)
+
+const name_was_used = "another batch with that name was already sent"
+const name_was_tried = "an earlier version may have been sent under that name"
+const record_is_damaged = "a file in tried/ is damaged: must be JSON, but is empty"
+
+table ending_of(in_sent: InSent, in_tried: InTried, listing: Listing) -> Ending {
+  :other_bytes | _                | _               => :held(name_was_used)
+  _            | :damaged         | _               => :held(record_is_damaged)
+  _            | :other_hash      | _               => :held(name_was_tried)
+  :same_bytes  | :open or :closed | _               => :already_sent
+  _            | :nothing         | :malformed      => :held("must be JSON, but is empty")
+  _            | _                | :malformed      => :held(name_was_tried)
+  _            | :closed          | _               => :held(name_was_used)
+  _            | _                | :all_suppressed => :nobody_left
+  :same_bytes  | _                | :has_recipient  => :held(cannot_tell)
+  :nothing     | _                | :has_recipient  => :submitted
+}
+
+fn record_json(contents: Str, is_closed: Bool) -> Text {
+  hash = codec.hex(sha256.sha256(contents))
+  json.object().put("sha256", hash).put("is_closed", is_closed).finish()
+}
+
+test "what becomes of a batch, for everything that sent/ and tried/ may have under its name" {
+  with_services(() => {
+    write_complainers(["ann@example.com"])
+    (in_sent, in_tried, listing) = (each(InSent.all), each(InTried.all), each(Listing.all))
+    contents = match listing {
+      :has_recipient => batch_json(["bob@example.com"])
+      :all_suppressed => batch_json(["ann@example.com"])
+      :malformed => ""
+    }
+
+    sent: Text? = match in_sent {
+      :nothing => none
+      :same_bytes => contents
+      :other_bytes => "other"
+    }
+
+    record: Text? = match in_tried {
+      :nothing => none
+      :open => record_json(contents, is_closed: false)
+      :closed => record_json(contents, is_closed: true)
+      :other_hash => record_json("other", is_closed: each(false, true))
+      :damaged => ""
+    }
+
+    write_file("data/queue/1.json", contents)
+    if sent is some(text) { write_file("data/sent/1.json", text) }
+    if record is some(text) { write_file("data/tried/1.json", text) }
+
+    ending = ending_of(in_sent, in_tried, listing)
+    match ending {
+      :submitted => expect_sync(["1.json: 1 submitted, 0 suppressed"], posts: [contents])
+      :nobody_left => expect_sync(["1.json: 0 submitted, 1 suppressed"], posts: [])
+      :already_sent => expect_sync(["1.json: already sent"], posts: [])
+      :held(why) => expect_held("1.json", why)
+    }
+
+    files = (read_file("data/sent/1.json"), read_file("data/tried/1.json"))
+    if ending is :held(_) {
+      expect files == (sent, record)
+    } else {
+      was_tried = ending is :submitted or record is not none
+      expect not is_queued("1.json") and files.0 == contents
+      expect files.1 == if was_tried { record_json(contents, is_closed: true) } else { none }
+    }
   })
 }
 
