@@ -13,7 +13,7 @@ import ./batch { Batch }
 import ./entries
 import ./explain { explain }
 import ./feed
-import ./marks
+import ./records
 import ./queue
 import ./services
 import ./sheet
@@ -414,7 +414,7 @@ claim before services.Services.submit(_, name, _) {
 
 // A batch moves to sent/ only if the provider has confirmed it, or everyone in it is suppressed.
 // What goes there is the batch that was loaded, and not one that has taken its name since.
-claim before queue.mark_sent(_, name, contents) { is_done(name, contents) }
+claim before queue.copy_to_sent(_, name, contents) { is_done(name, contents) }
 
 spec fn is_done(name: Str, contents: [u8]) -> Bool {
   last store.save(_, saved) returned _
@@ -426,8 +426,8 @@ spec fn is_done(name: Str, contents: [u8]) -> Bool {
 }
 
 // A batch is removed only if sent/ has a copy.
-claim before queue.remove(_, name, contents) {
-  (last queue.mark_sent(_, copied_name, copied) returned _
+claim before queue.close_and_remove(_, name, contents) {
+  (last queue.copy_to_sent(_, copied_name, copied) returned _
       and copied_name == name
       and copied == contents)
     or (last queue.standing(_, checked_name) returned :same(sent)
@@ -437,51 +437,51 @@ claim before queue.remove(_, name, contents) {
 
 // That doesn't show that there was a call. So those very bytes have to have been tried under its
 // name, unless this run has seen them through.
-claim before queue.remove(_, name, contents) {
-  (last marks.load(_, marked_name) returned some(mark)
-      and marked_name == name
-      and mark.sha256 == marks.open_for(contents).sha256)
+claim before queue.close_and_remove(_, name, contents) {
+  (last records.load(_, recorded_name) returned some(record)
+      and recorded_name == name
+      and record.sha256 == records.open_for(contents).sha256)
     or is_done(name, contents)
 }
 
 // ## Rules: a batch's name
 
-// A batch is submitted, or taken for done, only if its name was free, or was marked for the same
-// contents and not closed.
+// A batch is submitted, or taken for done, only if its name was free, or had an open record of the
+// same contents.
 claim before services.Services.submit(_, name, _) { may_use_name(name) }
-claim before queue.mark_sent(_, name, _) { may_use_name(name) }
+claim before queue.copy_to_sent(_, name, _) { may_use_name(name) }
 
 spec fn may_use_name(name: Str) -> Bool {
-  last marks.load(_, marked_name) returned earlier
+  last records.load(_, recorded_name) returned earlier
     and last queue.load(_, loaded_name) returned queued
-    and marked_name == name
+    and recorded_name == name
     and loaded_name == name
-    and (earlier is none or earlier == marks.open_for(queued.contents))
+    and (earlier is none or earlier == records.open_for(queued.contents))
 }
 
-// Its name is marked for its contents before the call, so the mark outlasts a kill during it.
+// Its record is saved before the call, so that it outlasts a kill during it.
 claim before services.Services.submit(_, name, _) {
   last queue.load returned queued
-    and last marks.save(_, marked_name, mark) returned _
-    and marked_name == name
-    and mark == marks.open_for(queued.contents)
-    and after marks.remove(_, _) returned _ { marks.save called }
+    and last records.save(_, recorded_name, record) returned _
+    and recorded_name == name
+    and record == records.open_for(queued.contents)
+    and after records.remove(_, _) returned _ { records.save called }
 }
 
-// A mark is never changed to other contents, and is never opened again.
-claim before marks.save(_, name, mark) {
-  last marks.load(_, marked_name) returned earlier
-    and marked_name == name
+// A record is never changed to other contents, and is never opened again.
+claim before records.save(_, name, record) {
+  last records.load(_, recorded_name) returned earlier
+    and recorded_name == name
     and if earlier is some(was) {
-      mark.sha256 == was.sha256 and (mark.is_closed or not was.is_closed)
+      record.sha256 == was.sha256 and (record.is_closed or not was.is_closed)
     }
 }
 
 // A name is freed only if it was free before this call, and every try of the call was refused.
-claim before marks.remove(_, name) {
-  last marks.load(_, marked_name) returned earlier
+claim before records.remove(_, name) {
+  last records.load(_, recorded_name) returned earlier
     and last services.Services.submit(_, submitted_name, _) returned :refused(_)
-    and (marked_name, submitted_name) == (name, name)
+    and (recorded_name, submitted_name) == (name, name)
     and earlier is none
 }
 
@@ -489,14 +489,14 @@ claim before marks.remove(_, name) {
 
 claim never uses files except [
   files.read,
-  marks.save,
-  marks.remove,
+  records.save,
+  records.remove,
   store.create_folder,
   store.lock,
   store.save,
   queue.create,
-  queue.mark_sent,
-  queue.remove,
+  queue.copy_to_sent,
+  queue.close_and_remove,
 ]
 
 claim never uses network except [feed.fetch_page, services.Services.submit]

@@ -1406,7 +1406,7 @@ test "a batch that needed no call leaves its name free once sent/ is cleared" {
   })
 }
 
-test "a damaged mark holds its own batch, and no other" {
+test "a damaged record holds its own batch, and no other" {
   with_services(() => {
     expect run_command("sync").exit_code == 0
     for name in ["1.json", "2.json"] { enqueue(name, ["cat@example.com"]) }
@@ -1417,7 +1417,7 @@ test "a damaged mark holds its own batch, and no other" {
   })
 }
 
-test "a damaged mark holds its own batch, and no other, if that batch is in sent/ too" {
+test "a damaged record holds its own batch, and no other, if that batch is in sent/ too" {
   with_services(() => {
     enqueue("1.json", ["bob@example.com"])
     expect run_command("sync").exit_code == 0
@@ -1463,7 +1463,7 @@ test "whichever of a batch's files is damaged, it's held by name and the next go
   })
 }
 
-test "a mark that's damaged during its batch's call doesn't stop the next" {
+test "a record that's damaged during its batch's call doesn't stop the next" {
   with_services(() => {
     for name in ["1.json", "2.json"] { enqueue(name, ["bob@example.com"]) }
     run = sync_during(() => write_file("data/tried/1.json", ""))

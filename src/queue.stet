@@ -1,7 +1,7 @@
 // The batches in the data folder. Each is a file in queue/, and moves to sent/ when it's done.
 import io
 import ./batch { Batch }
-import ./marks
+import ./records
 
 // Creates the data folder too, if it's missing.
 pub fn create(folder: Path) {
@@ -60,7 +60,7 @@ pub fn standing(folder: Path, name: Str) -> Standing {
 
 // Puts a batch's contents in sent/. That's a copy, since the queued file may be a link to a draft
 // that will change. It's private, since the original's permissions may have gone.
-pub fn mark_sent(folder: Path, name: Str, contents: [u8]) {
+pub fn copy_to_sent(folder: Path, name: Str, contents: [u8]) {
   claim if succeeds { io.save_private returned _ }
   claim before io.save_private(path, saved) {
     path == sent_file(folder, name) and saved == contents
@@ -74,26 +74,27 @@ pub fn mark_sent(folder: Path, name: Str, contents: [u8]) {
 // Whether a batch that's done is out of the queue, or another has taken its name there.
 pub type Departure = left_queue | replaced
 
-// Takes the batch that has these contents out of the queue. Whoever writes batches doesn't take the
-// lock, so its file may have been replaced or removed since it was read.
-pub fn remove(folder: Path, name: Str, contents: [u8]) -> Departure {
+// Closes the name's record, and takes the batch that has these contents out of the queue. Whoever
+// writes batches doesn't take the lock, so its file may have been replaced or removed since it was
+// read.
+pub fn close_and_remove(folder: Path, name: Str, contents: [u8]) -> Departure {
   // A file is only removed if it has just been seen to be that batch.
   claim before io.remove(removed, _) {
     last io.read(path, _) returned seen and path == removed and seen == contents
   }
 
-  claim never uses files except [files.read, io.remove, marks.close]
+  claim never uses files except [files.read, io.remove, records.close]
 
-  // Its name is closed before it leaves the queue.
-  claim before io.remove(_, _) { marks.close(folder, name) returned _ }
-  claim if succeeds { marks.close(folder, name) returned _ }
+  // Its record is closed before it leaves the queue.
+  claim before io.remove(_, _) { records.close(folder, name) returned _ }
+  claim if succeeds { records.close(folder, name) returned _ }
 
   // It has left the queue only if it was removed, or its file is gone.
   claim if succeeds and result is :left_queue {
     io.remove returned _ or io.read failed io.Error { reason: :missing, .. }
   }
 
-  marks.close(folder, name)
+  records.close(folder, name)
   queued = io.read(queued_file(folder, name)) catch io.Error { reason: :missing, .. } {
     return :left_queue
   }

@@ -6,7 +6,7 @@ import printf
 import tasks
 import ./address { Address }
 import ./feed
-import ./marks
+import ./records
 import ./queue
 import ./services { Services, Source }
 import ./store { Position, State }
@@ -102,7 +102,7 @@ pub fn sync(
       run.state.list.suppresses(person) or not store.or_empty(loaded).list.suppresses(person)
     }
 
-    outcome = run.send(name) catch marks.DamagedMark(e) { :held("{e}") }
+    outcome = run.send(name) catch records.DamagedRecord(e) { :held("{e}") }
     if outcome is :held(why) {
       Log.line("syncer: {name} stays in the queue: {why}")
       held += 1
@@ -311,7 +311,7 @@ const cannot_tell: LogLine =
   "it matches the file in sent/, but tried/ has no record of whether it went out"
 
 spec fn has_left_queue(batch_name: Str) -> Bool {
-  queue.remove(name: batch_name) returned :left_queue
+  queue.close_and_remove(name: batch_name) returned :left_queue
 }
 
 fn Run.send(self, name: Str) -> Outcome {
@@ -320,47 +320,47 @@ fn Run.send(self, name: Str) -> Outcome {
   // The provider would take it for a repeat, and drop it without a word.
   if standing is :name_reused { return :held(name_was_used) }
 
-  earlier = marks.load(@folder, name) catch e { return :held("{e}") }
+  earlier = records.load(@folder, name) catch e { return :held("{e}") }
 
   // A power cut during the move to sent/ can leave a batch in both folders.
   if standing is :same(contents) and earlier is some(taken) {
-    if taken.sha256 != marks.open_for(contents).sha256 { return :held(name_was_tried) }
+    if taken.sha256 != records.open_for(contents).sha256 { return :held(name_was_tried) }
     return @finish(name, contents, "already sent")
   }
 
   @submit(name, standing, earlier)
 }
 
-fn Run.submit(self, name: Str, standing: queue.Standing, earlier: marks.Mark?) -> Outcome {
+fn Run.submit(self, name: Str, standing: queue.Standing, earlier: records.Record?) -> Outcome {
   queued = queue.load(@folder, name) catch e {
     // The version that was tried wasn't malformed.
     return :held(if earlier is not none and e is json.Error(_) { name_was_tried } else { "{e}" })
   }
 
-  mark = marks.open_for(queued.contents)
-  if earlier is some(taken) and taken != mark {
-    return :held(if taken.sha256 == mark.sha256 { name_was_used } else { name_was_tried })
+  record = records.open_for(queued.contents)
+  if earlier is some(taken) and taken != record {
+    return :held(if taken.sha256 == record.sha256 { name_was_used } else { name_was_tried })
   }
 
   own = queued.batch.filter(@state.list)
   if standing is :same(contents) {
-    // It has no mark, so it needed no call, or went out before there were marks.
+    // It has no record, so it needed no call, or went out before there were records.
     if contents != queued.contents { return :held(name_was_used) }
     if not own.recipients.is_empty() { return :held(cannot_tell) }
   }
 
   outgoing = own.with_copies(@copies, @state.list)
   if not outgoing.recipients.is_empty() {
-    // Even a mark that's there is saved, since the last run may have died before it was durable.
-    marks.save(@folder, name, mark)
+    // Even a record that's there is saved, since the last run may have died before it was durable.
+    records.save(@folder, name, record)
     reply = @services.submit(name, outgoing)
-    if reply is :refused(_) and earlier is none { marks.remove(@folder, name) }
+    if reply is :refused(_) and earlier is none { records.remove(@folder, name) }
     if reply is :refused(e) | :unclear(e) { return :held("the provider didn't confirm it: {e}") }
   }
 
   // The copy comes first, so that a run that dies after closing the name leaves a batch that the
   // next one knows to be done.
-  if standing is :new { queue.mark_sent(@folder, name, queued.contents) }
+  if standing is :new { queue.copy_to_sent(@folder, name, queued.contents) }
 
   suppressed = Set.of(queued.batch.recipients).size - own.recipients.size
   copied = outgoing.recipients.size - own.recipients.size
@@ -371,7 +371,7 @@ fn Run.submit(self, name: Str, standing: queue.Standing, earlier: marks.Mark?) -
 
 // Takes a batch that's in sent/ out of the queue, and prints its line.
 fn Run.finish(self, name: Str, contents: [u8], news: Str) -> Outcome {
-  departure = queue.remove(@folder, name, contents)
+  departure = queue.close_and_remove(@folder, name, contents)
   Console.print("{printf.replace_control_chars(name)}: {news}")
   match departure {
     :left_queue => :done
