@@ -14,6 +14,15 @@ pub fn open_for(contents: [u8]) -> Record {
   Record { sha256: codec.hex(sha256.sha256(contents)), is_closed: false }
 }
 
+// Whether a name is free, has an open or a closed record of one batch, or belongs to another.
+pub type Usage = free | open | closed | other_contents
+
+pub fn usage(earlier: Record?, contents: [u8]) -> Usage {
+  record = earlier else return :free
+  if record.sha256 != open_for(contents).sha256 { return :other_contents }
+  if record.is_closed { :closed } else { :open }
+}
+
 fn record_file(folder: Path, name: Str) -> Path { "{folder}/tried/{name}" }
 
 // Returns none if nothing can have been sent under this name.

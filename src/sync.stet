@@ -1,13 +1,11 @@
 // A run of the sync command: pull, save, and then filter and submit each queued batch.
 import error
 import io
-import json
-import printf
 import tasks
 import ./address { Address }
 import ./feed
-import ./records
 import ./queue
+import ./sending { Sender }
 import ./services { Services, Source }
 import ./store { Position, State }
 import ./suppressions { Event, Suppressions }
@@ -35,14 +33,10 @@ const save_delay = 1500ms
 type Run {
   folder: Path,
   services: Services,
-  copies: List<Address>,
   state: State,
   is_saved: Bool = false,
   save_by: MonotonicTime? = none,
 }
-
-// What became of a batch. One that's held stays in the queue, and doesn't stop the others.
-type Outcome = done | held(why: LogLine)
 
 // Returns the number of batches that were held. `copies` are added to each one that's submitted.
 // Its failures are listed so that damage to one batch's files can't become one, and stop the rest.
@@ -75,7 +69,8 @@ pub fn sync(
   saved = store.load(folder)
   if saved is none and not may_rebuild and queue.may_have_sent_any(folder) { fail LostList {} }
 
-  var run = Run { folder, services, copies, state: saved else State {} }
+  var run = Run { folder, services, state: saved else State {} }
+  sender = Sender { folder, servers: services, copies }
   names = queue.names(folder)
   run.catch_up()
 
@@ -102,14 +97,17 @@ pub fn sync(
       run.state.list.suppresses(person) or not store.or_empty(loaded).list.suppresses(person)
     }
 
-    outcome = run.send(name) catch records.DamagedRecord(e) { :held("{e}") }
-    if outcome is :held(why) {
+    if sender.send(name, run.state.list) is :held(why) {
       Log.line("syncer: {name} stays in the queue: {why}")
       held += 1
     }
   }
 
   held
+}
+
+spec fn has_left_queue(batch_name: Str) -> Bool {
+  queue.close_and_remove(name: batch_name) returned :left_queue
 }
 
 // ## Pulling
@@ -300,81 +298,4 @@ fn Run.save(edit self, is_behind: Bool) {
   @state.is_behind = is_behind
   store.save(@folder, @state)
   @is_saved = true
-}
-
-// ## Sending
-
-const name_was_used: LogLine = "another batch with that name was already sent"
-const name_was_tried: LogLine = "an earlier version may have been sent under that name"
-
-const cannot_tell: LogLine =
-  "it matches the file in sent/, but tried/ has no record of whether it went out"
-
-spec fn has_left_queue(batch_name: Str) -> Bool {
-  queue.close_and_remove(name: batch_name) returned :left_queue
-}
-
-fn Run.send(self, name: Str) -> Outcome {
-  standing = queue.standing(@folder, name) catch e { return :held("{e}") }
-
-  // The provider would take it for a repeat, and drop it without a word.
-  if standing is :name_reused { return :held(name_was_used) }
-
-  earlier = records.load(@folder, name) catch e { return :held("{e}") }
-
-  // A power cut during the move to sent/ can leave a batch in both folders.
-  if standing is :same(contents) and earlier is some(taken) {
-    if taken.sha256 != records.open_for(contents).sha256 { return :held(name_was_tried) }
-    return @finish(name, contents, "already sent")
-  }
-
-  @submit(name, standing, earlier)
-}
-
-fn Run.submit(self, name: Str, standing: queue.Standing, earlier: records.Record?) -> Outcome {
-  queued = queue.load(@folder, name) catch e {
-    // The version that was tried wasn't malformed.
-    return :held(if earlier is not none and e is json.Error(_) { name_was_tried } else { "{e}" })
-  }
-
-  record = records.open_for(queued.contents)
-  if earlier is some(taken) and taken != record {
-    return :held(if taken.sha256 == record.sha256 { name_was_used } else { name_was_tried })
-  }
-
-  own = queued.batch.filter(@state.list)
-  if standing is :same(contents) {
-    // It has no record, so it needed no call, or went out before there were records.
-    if contents != queued.contents { return :held(name_was_used) }
-    if not own.recipients.is_empty() { return :held(cannot_tell) }
-  }
-
-  outgoing = own.with_copies(@copies, @state.list)
-  if not outgoing.recipients.is_empty() {
-    // Even a record that's there is saved, since the last run may have died before it was durable.
-    records.save(@folder, name, record)
-    reply = @services.submit(name, outgoing)
-    if reply is :refused(_) and earlier is none { records.remove(@folder, name) }
-    if reply is :refused(e) | :unclear(e) { return :held("the provider didn't confirm it: {e}") }
-  }
-
-  // The copy comes first, so that a run that dies after closing the name leaves a batch that the
-  // next one knows to be done.
-  if standing is :new { queue.copy_to_sent(@folder, name, queued.contents) }
-
-  suppressed = Set.of(queued.batch.recipients).size - own.recipients.size
-  copied = outgoing.recipients.size - own.recipients.size
-  ending = if @copies.is_empty() { "" } else { ", {copied} copied" }
-  news = "{own.recipients.size} submitted, {suppressed} suppressed{ending}"
-  @finish(name, queued.contents, news)
-}
-
-// Takes a batch that's in sent/ out of the queue, and prints its line.
-fn Run.finish(self, name: Str, contents: [u8], news: Str) -> Outcome {
-  departure = queue.close_and_remove(@folder, name, contents)
-  Console.print("{printf.replace_control_chars(name)}: {news}")
-  match departure {
-    :left_queue => :done
-    :replaced => :held("it changed while the earlier version was sent")
-  }
 }
