@@ -1,6 +1,5 @@
 // Reads a feed of events. The provider and the preference page have the same kind.
 import json { Json }
-import tasks
 import time
 import web
 import ./address
@@ -18,14 +17,8 @@ data ReportedEvent { kind: EventKind, address: Text, at: time.Timestamp }
 ReportedPage is Json
 ReportedEvent is Json { kind as "type" }
 
-// Returns the events that follow `cursor`, which is empty for the start of the feed. That can take
-// minutes, so `meanwhile` runs during the wait, and is canceled when it ends.
-pub fn fetch_page<E>(
-  servers: Services,
-  source: Source,
-  cursor: Str,
-  meanwhile: fn() fails E,
-) -> Page {
+// Returns the events that follow `cursor`, which is empty for the start of the feed.
+pub fn fetch_page(servers: Services, source: Source, cursor: Str) -> Page {
   // The page has every event of the server's reply, for each address that it counts for, and has
   // no others. It has the server's word on whether there's more.
   claim if succeeds {
@@ -45,16 +38,11 @@ pub fn fetch_page<E>(
   claim never uses network except [web.Client.get_json]
 
   api = servers.server(source).api
-  (_, reported) = tasks.all(meanwhile, () => {
-    reply = if cursor.is_empty() {
-      api.get_json<ReportedPage>("/events")
-    } else {
-      api.get_json<ReportedPage>("/events?after={cursor}")
-    }
-
-    tasks.cancel_siblings()
-    reply
-  })
+  reported = if cursor.is_empty() {
+    api.get_json<ReportedPage>("/events")
+  } else {
+    api.get_json<ReportedPage>("/events?after={cursor}")
+  }
 
   var events = List<Event>()
   for next in reported.events { events.append(to_events(next)) }

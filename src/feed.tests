@@ -14,9 +14,7 @@ fn fetch(cursor: Str, reply: Str, source: Source = :provider) -> (Page, Text) {
     spacing: 0s,
   }
 
-  page = with Http = edit http {
-    fetch_page(servers, source, cursor, () => {})
-  }
+  page = with Http = edit http { fetch_page(servers, source, cursor) }
 
   (page, http.sent[0].url)
 }

@@ -14,6 +14,7 @@ import ./entries
 import ./explain { explain }
 import ./feed
 import ./records
+import ./pulling { Puller }
 import ./queue
 import ./services
 import ./sheet
@@ -93,7 +94,9 @@ fn warn_if_behind(state: store.State) {
   }
 }
 
-// The rules name this and not the clock, which a pull's other task reads too.
+// This exists for the rule that no saved sign-up is in the future, which compares each with a time
+// that the run has read. That rule can't name `Clock.now`, because a pull's requests call it from
+// another task, and a rule can't look back at another task's calls. Only the main task calls this.
 fn current_time() -> Moment {
   claim last Clock.now() returned now and result == now
 
@@ -208,7 +211,7 @@ fn main() -> u8 {
         2,
         "syncer: the list is missing though batches may have been sent, so {ways_to_recover}",
       )
-      sync.FeedFailure(e) => io.report(3, "syncer: {e}")
+      pulling.FeedFailure(e) => io.report(3, "syncer: {e}")
     }
   }
 }
@@ -223,7 +226,7 @@ claim before services.Services.submit(_, _, outgoing) {
 
 // Every event that has been pulled is in that list by then.
 claim before services.Services.submit(_, _, _) {
-  last store.save(_, saved) returned _ and sync.includes_all_pulled(saved.list)
+  last store.save(_, saved) returned _ and pulling.includes_all_pulled(saved.list)
 }
 
 // Nobody who was suppressed when the run began gets mail.
@@ -236,12 +239,13 @@ claim before services.Services.submit(_, _, outgoing) {
 // Nobody gets mail whose complaint or hard bounce the run has pulled, or whose unsubscribe it has
 // pulled, unless a sign-up from after that was already on the list.
 claim before services.Services.submit(_, _, outgoing) {
-  last store.load returned loaded and every feed.fetch_page(_, _, _) returned page {
-    every event in page.events {
-      not outgoing.recipients.has(event.address)
-        or store.or_empty(loaded).list.allows_mail_after(event)
+  last store.load returned loaded
+    and every Puller.next_page(_, _, _, _) returned page {
+      every event in page.events {
+        not outgoing.recipients.has(event.address)
+          or store.or_empty(loaded).list.allows_mail_after(event)
+      }
     }
-  }
 }
 
 // ## Rules: reading the feeds
@@ -249,27 +253,27 @@ claim before services.Services.submit(_, _, outgoing) {
 // Both feeds have been read to their ends by then, and again since any earlier batch, whether or
 // not the provider confirmed that one.
 claim before services.Services.submit(_, _, _) {
-  sync.has_read_both_feeds()
-    and after services.Services.submit(_, _, _) returned _ { sync.has_read_both_feeds() }
+  pulling.has_read_both_feeds()
+    and after services.Services.submit(_, _, _) returned _ { pulling.has_read_both_feeds() }
 }
 
 // A feed is always asked for the page after its latest one, in this run or the one that saved. If
 // what's saved came from another URL, it's asked for its first.
-claim before feed.fetch_page(servers, source, cursor) {
+claim before Puller.next_page(_, servers, source, cursor) {
   last store.load returned loaded and {
     saved = store.or_empty(loaded).position(source)
     has_moved = saved.url_hash != servers.server(source).url_hash
-    sync.is_position(source, cursor, if has_moved { "" } else { saved.cursor })
+    pulling.is_position(source, cursor, if has_moved { "" } else { saved.cursor })
   }
 }
 
 // No cursor is saved without the events before it and the URL that it came from, even when a feed
 // has failed.
 claim before store.save(_, saved) {
-  sync.includes_all_pulled(saved.list)
+  pulling.includes_all_pulled(saved.list)
     and last store.load returned loaded
     and every source: services.Source {
-      sync.is_kept_or_given(source, saved, store.or_empty(loaded))
+      pulling.is_kept_or_given(source, saved, store.or_empty(loaded))
     }
 }
 
@@ -277,10 +281,10 @@ claim before store.save(_, saved) {
 // A command that reads no feed leaves the mark as it was, and marks a list that it starts.
 claim before store.save(_, saved) {
   last store.load returned loaded
-    and if feed.fetch_page never called {
+    and if Puller.next_page never called {
       saved.is_behind == (loaded is none or store.or_empty(loaded).is_behind)
     } else {
-      saved.is_behind or sync.has_read_both_feeds()
+      saved.is_behind or pulling.has_read_both_feeds()
     }
 }
 
@@ -296,7 +300,7 @@ claim before store.save(_, saved) {
 claim before store.save(_, saved) {
   last store.load returned loaded
     and if sheet.read never called {
-      sync.adds_only_pulled(saved.list, store.or_empty(loaded).list)
+      pulling.adds_only_pulled(saved.list, store.or_empty(loaded).list)
     } else {
       last sheet.read returned rows
         and entries.is_merge(saved.list, store.or_empty(loaded).list, rows.entries)
@@ -344,7 +348,7 @@ spec fn was_imported(person: Address, at: Moment) -> Bool {
 
 // Once a batch may have been sent, a missing list stops every call and every save, until the
 // operator asks for a new one.
-claim before feed.fetch_page(_, _, _) { has_list_or_may_start_one() }
+claim before Puller.next_page(_, _, _, _) { has_list_or_may_start_one() }
 claim before store.save(_, _) { has_list_or_may_start_one() }
 
 spec fn has_list_or_may_start_one() -> Bool {
@@ -500,3 +504,4 @@ claim never uses files except [
 ]
 
 claim never uses network except [feed.fetch_page, services.Services.submit]
+claim never uses feed.fetch_page except [Puller.next_page]
