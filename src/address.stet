@@ -47,7 +47,23 @@ pub fn mailboxes(text: Str) -> List<Str> {
   // Otherwise a complaint could be filed under an address that isn't the recipient's.
   tested claim if is_plain(text) { result == [text] }
 
-  unicode.split_where(text, is_separator).map(piece => piece.trim_suffix(".")).filter(is_plain)
+  var pieces = unicode.split_where(text, is_separator)
+  for edit piece in pieces { piece = piece.trim_suffix(".") }
+  pieces.retain(is_plain)
+  pieces
+}
+
+// Returns the addresses that an event for this text counts for, which are its mailboxes,
+// normalized.
+pub fn named_in(text: Str) -> List<Address> {
+  claim every subject: Address { result.has(subject) == is_named_in(subject, text) }
+  claim result.is_empty() == mailboxes(text).is_empty()
+
+  mailboxes(text).map(mailbox => normalize(mailbox))
+}
+
+pub spec fn is_named_in(subject: Address, text: Str) -> Bool {
+  any mailbox in mailboxes(text) { Str(subject) == normalized(mailbox) }
 }
 
 // Whether this character may wrap an address, or separate it from another.

@@ -35,6 +35,7 @@ pub spec fn Entry.stands_for(self, other: Entry) -> Bool {
     and if @kind is :event(:soft_bounce) { other.at == @at } else { other.at <= @at }
 }
 
+// Whether one of these entries stands for this one.
 spec fn Entry.is_among(self, listed: [Entry]) -> Bool {
   any given in listed { given.stands_for(self) }
 }

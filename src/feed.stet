@@ -51,13 +51,12 @@ pub fn fetch_page(servers: Services, source: Source, cursor: Str) -> Page {
 }
 
 spec fn is_read_from(event: Event, reported: ReportedEvent) -> Bool {
-  mailboxes = address.mailboxes(reported.address)
   event.kind == reported.kind
     and event.at == reported.at.moment()
-    and if mailboxes.is_empty() {
+    and if address.mailboxes(reported.address).is_empty() {
       Str(event.address) == address.normalized(reported.address)
     } else {
-      any mailbox in mailboxes { Str(event.address) == address.normalized(mailbox) }
+      address.is_named_in(event.address, reported.address)
     }
 }
 
@@ -66,12 +65,12 @@ spec fn is_read_from(event: Event, reported: ReportedEvent) -> Bool {
 fn to_events(reported: ReportedEvent) -> List<Event> {
   claim every event: Event { result.has(event) == is_read_from(event, reported) }
 
-  var subjects = address.mailboxes(reported.address)
+  var subjects = address.named_in(reported.address)
   if subjects.is_empty() {
     Log.line("syncer: an event is for {reported.address}, which no recipient can match")
-    subjects.push(reported.address)
+    subjects.push(address.normalize(reported.address))
   }
 
   at = reported.at.moment()
-  subjects.map(subject => Event { kind: reported.kind, address: address.normalize(subject), at })
+  subjects.map(subject => Event { kind: reported.kind, address: subject, at })
 }

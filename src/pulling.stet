@@ -177,9 +177,7 @@ pub spec fn adds_only_pulled(list: Suppressions, earlier: Suppressions) -> Bool 
   every known: Event {
     not list.includes(known)
       or earlier.includes(known)
-      or any Puller.next_page(_, _, _, _) returned page {
-        any event in page.events { event.stands_for(known) }
-      }
+      or any Puller.next_page(_, _, _, _) returned page { known.is_among(page.events) }
   }
 }
 

@@ -168,15 +168,15 @@ fn to_entries(spelling: Str, type_text: Str, time_text: Str, now: Moment) -> Lis
     return [Entry { address: address.normalize(spelling), kind, at }]
   }
 
-  mailboxes = address.mailboxes(spelling)
-  if mailboxes.is_empty() { fail Problem.no_plain_address }
-  mailboxes.map(mailbox => Entry { address: address.normalize(mailbox), kind, at })
+  subjects = address.named_in(spelling)
+  if subjects.is_empty() { fail Problem.no_plain_address }
+  subjects.map(subject => Entry { address: subject, kind, at })
 }
 
 spec fn is_for(entry: Entry, spelling: Str) -> Bool {
   if entry.kind is :sign_up {
     address.is_plain(spelling) and Str(entry.address) == address.normalized(spelling)
   } else {
-    any mailbox in address.mailboxes(spelling) { Str(entry.address) == address.normalized(mailbox) }
+    address.is_named_in(entry.address, spelling)
   }
 }

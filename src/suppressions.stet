@@ -98,6 +98,11 @@ pub spec fn Event.stands_for(self, other: Event) -> Bool {
   @address == other.address and @kind == other.kind and history.stands_for(@kind, @at, other.at)
 }
 
+// Whether one of these events stands for this one.
+pub spec fn Event.is_among(self, listed: [Event]) -> Bool {
+  any given in listed { given.stands_for(self) }
+}
+
 pub fn Suppressions.merge(edit self, event: Event) {
   claim @includes(event)
   claim every known: Event {
@@ -123,9 +128,7 @@ pub fn Suppressions.merge(edit self, event: Event) {
 pub fn Suppressions.merge_all(edit self, events: [Event]) {
   claim every event in events { @includes(event) }
   claim every known: Event {
-    if @includes(known) {
-      (old self).includes(known) or any event in events { event.stands_for(known) }
-    }
+    if @includes(known) { (old self).includes(known) or known.is_among(events) }
   }
 
   claim @only_adds_to(old self)
@@ -171,12 +174,12 @@ pub fn Suppressions.unwrap_addresses(edit self) {
   var events = List<Event>()
   for spelling, known in @histories {
     invariant every event: Event {
-      is_covered(event, events)
+      event.is_among(events)
         == any done, kept in @histories { not _rest.has(done) and wraps(done, kept, event) }
     }
 
     if not address.is_plain(Str(spelling)) {
-      events.append(events_for(address.mailboxes(Str(spelling)), known))
+      events.append(events_for(address.named_in(Str(spelling)), known))
     }
   }
 
@@ -191,27 +194,17 @@ pub spec fn Suppressions.includes_wrapped(self, event: Event) -> Bool {
 spec fn wraps(spelling: Address, known: History, event: Event) -> Bool {
   known.includes(event.kind, event.at)
     and not address.is_plain(Str(spelling))
-    and is_among(event.address, address.mailboxes(Str(spelling)))
+    and address.is_named_in(event.address, Str(spelling))
 }
 
-spec fn is_among(subject: Address, mailboxes: [Str]) -> Bool {
-  any mailbox in mailboxes { Str(subject) == address.normalized(mailbox) }
-}
-
-spec fn is_covered(event: Event, events: [Event]) -> Bool {
-  any listed in events { listed.stands_for(event) }
-}
-
-// Returns the events on record in a history, once for each of these mailboxes.
-fn events_for(mailboxes: [Str], known: History) -> List<Event> {
+// Returns the events on record in a history, once for each of these addresses.
+fn events_for(subjects: [Address], known: History) -> List<Event> {
   claim every event: Event {
-    is_covered(event, result)
-      == (known.includes(event.kind, event.at) and is_among(event.address, mailboxes))
+    event.is_among(result) == (known.includes(event.kind, event.at) and subjects.has(event.address))
   }
 
   var events = List<Event>()
-  for mailbox in mailboxes {
-    subject = address.normalize(mailbox)
+  for subject in subjects {
     events.append(known.events().map(((kind, at)) => Event { kind, address: subject, at }))
   }
 
