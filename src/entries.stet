@@ -24,7 +24,7 @@ pub spec fn Entry.is_in(self, list: Suppressions) -> Bool { @is_in_history(list.
 spec fn Entry.is_in_history(self, known: History) -> Bool {
   match @kind {
     :event(kind) => known.includes(kind, @at)
-    :sign_up => known.resubscribed_at is some(latest) and latest >= @at
+    :sign_up => known.signed_up_at is some(latest) and latest >= @at
   }
 }
 
@@ -57,9 +57,7 @@ fn of_history(subject: Address, known: History) -> List<Entry> {
   }
 
   var found = known.events().map(((kind, at)) => Entry { address: subject, kind: :event(kind), at })
-  if known.resubscribed_at is some(at) {
-    found.push(Entry { address: subject, kind: :sign_up, at })
-  }
+  if known.signed_up_at is some(at) { found.push(Entry { address: subject, kind: :sign_up, at }) }
 
   found.sort_by(entry => entry.sort_key())
   found
@@ -86,7 +84,7 @@ pub spec fn is_merge(list: Suppressions, earlier: Suppressions, listed: [Entry])
 // Whether each sign-up on record is the earlier list's, or else a later one from these entries.
 spec fn only_adds_sign_ups(list: Suppressions, earlier: Suppressions, listed: [Entry]) -> Bool {
   every person: Address {
-    (now, was) = (list.history(person).resubscribed_at, earlier.history(person).resubscribed_at)
+    (now, was) = (list.history(person).signed_up_at, earlier.history(person).signed_up_at)
     now == was
       or (now is some(at)
         and at >= (was else at)
@@ -156,7 +154,7 @@ fn record(edit list: Suppressions, entry: Entry) {
 
   match entry.kind {
     :event(kind) => list.merge(Event { kind, address: entry.address, at: entry.at })
-    :sign_up => list.resubscribe(entry.address, entry.at)
+    :sign_up => list.sign_up(entry.address, entry.at)
   }
 }
 

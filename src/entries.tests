@@ -19,7 +19,7 @@ fn follow(edit list: Suppressions, steps: [Step]) {
   for Entry { address: subject, kind, at } in to_entries(steps) {
     match kind {
       :event(event) => list.merge(Event { kind: event, address: subject, at })
-      :sign_up => list.resubscribe(subject, at)
+      :sign_up => list.sign_up(subject, at)
     }
   }
 }

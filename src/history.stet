@@ -2,6 +2,7 @@
 //
 // A history keeps each kind of evidence apart, and the reason is worked out from all of it. So
 // events may arrive late, twice or in any order, and lifting an unsubscribe uncovers what's below.
+import json { Json }
 
 const soft_bounce_period = 24h * 30
 
@@ -20,9 +21,12 @@ pub data History {
   complained_at: Moment? = none,
   hard_bounced_at: Moment? = none,
   unsubscribed_at: Moment? = none,
-  resubscribed_at: Moment? = none,
+  signed_up_at: Moment? = none,
   soft_bounces: List<Moment> = [],
 }
+
+// Saved lists have always had this name for it.
+pub History is Json { signed_up_at as "resubscribed_at" }
 
 // ## Reasons
 
@@ -45,14 +49,14 @@ pub fn History.has(self, reason: Reason) -> Bool {
   match reason {
     :complaint => @complained_at is not none
     :hard_bounce => @hard_bounced_at is not none
-    :unsubscribe => @unsubscribed_at is some(at) and not @has_resubscribed_after(at)
+    :unsubscribe => @unsubscribed_at is some(at) and not @has_signed_up_after(at)
     :repeated_soft_bounces => are_repeated(@soft_bounces)
   }
 }
 
 // A tie goes to the unsubscribe, since mailing someone who has left is the worse mistake.
-fn History.has_resubscribed_after(self, at: Moment) -> Bool {
-  @resubscribed_at is some(resubscribed) and resubscribed > at
+fn History.has_signed_up_after(self, at: Moment) -> Bool {
+  @signed_up_at is some(signed_up) and signed_up > at
 }
 
 // Whether three are in different seconds of the clock, and within 30 days by their exact times.
@@ -161,7 +165,7 @@ pub fn History.merge(edit self, kind: EventKind, at: Moment) {
       old @soft_bounces
     }
 
-  claim @resubscribed_at == old @resubscribed_at
+  claim @signed_up_at == old @signed_up_at
 
   // A complaint is never lowered, and nor is any other reason.
   claim if (old self).reason() is :complaint { @reason() is :complaint }
@@ -171,7 +175,7 @@ pub fn History.merge(edit self, kind: EventKind, at: Moment) {
   claim if kind is :complaint { @reason() is :complaint }
   claim if kind is :hard_bounce { @reason() is :complaint | :hard_bounce }
   claim if kind is :unsubscribe and @reason() is none {
-    @resubscribed_at is some(resubscribed) and resubscribed > at
+    @signed_up_at is some(signed_up) and signed_up > at
   }
 
   match kind {
@@ -184,29 +188,29 @@ pub fn History.merge(edit self, kind: EventKind, at: Moment) {
 
 // Whether a sign-up is on record that would cancel an unsubscribe made at this time.
 pub spec fn History.cancels(self, left_at: Moment) -> Bool {
-  @resubscribed_at is some(resubscribed) and resubscribed > left_at
+  @signed_up_at is some(signed_up) and signed_up > left_at
 }
 
 // Records that the person signed up again. That's kept even if they aren't unsubscribed, since
 // their earlier unsubscribe may not have been pulled yet.
-pub fn History.resubscribe(edit self, at: Moment) {
+pub fn History.sign_up(edit self, at: Moment) {
   claim every reason: Reason {
     reason is :unsubscribe or @has(reason) == (old self).has(reason)
   }
 
   claim @has(:unsubscribe)
     == ((old self).has(:unsubscribe) and @unsubscribed_at is some(left) and left >= at)
-  claim self == History { ..old self, resubscribed_at: @resubscribed_at }
+  claim self == History { ..old self, signed_up_at: @signed_up_at }
 
   // The time on record is that of the latest sign-up.
-  claim @resubscribed_at == max(old @resubscribed_at else at, at)
+  claim @signed_up_at == max(old @signed_up_at else at, at)
 
   // It cancels the unsubscribes that came before it and no others, even those not pulled yet.
   claim every left_at: Moment {
     @cancels(left_at) == ((old self).cancels(left_at) or left_at < at)
   }
 
-  @resubscribed_at = latest(@resubscribed_at, at)
+  @signed_up_at = latest(@signed_up_at, at)
 }
 
 fn latest(known: Moment?, at: Moment) -> Moment { max(known else at, at) }

@@ -45,10 +45,10 @@ test "the 30 days end to the microsecond, in any year" {
 
 test "signing up lifts an earlier unsubscribe, and not a later or a simultaneous one" {
   var history = after([(:unsubscribe, 5)])
-  history.resubscribe(day(each(4, 5)))
+  history.sign_up(day(each(4, 5)))
   expect history.reason() == :unsubscribe
 
-  history.resubscribe(day(6))
+  history.sign_up(day(6))
   expect history.reason() is none
 
   history.merge(:unsubscribe, day(5))  // The other feed reports it late.
@@ -60,7 +60,7 @@ test "signing up lifts an earlier unsubscribe, and not a later or a simultaneous
 
 test "a sign-up that's recorded first cancels only an unsubscribe from before it" {
   var history = History {}
-  history.resubscribe(day(5))
+  history.sign_up(day(5))
   history.merge(:unsubscribe, day(5) - 1us)
   expect history.reason() is none
 
@@ -70,7 +70,7 @@ test "a sign-up that's recorded first cancels only an unsubscribe from before it
 
 test "lifting an unsubscribe uncovers the soft bounces below it" {
   var history = after([(:soft_bounce, 1), (:soft_bounce, 2), (:soft_bounce, 3), (:unsubscribe, 4)])
-  history.resubscribe(day(5))
+  history.sign_up(day(5))
   expect history.reason() == :repeated_soft_bounces
 }
 
@@ -109,7 +109,7 @@ test "the reason agrees with a model, whatever the order" (drawn: List<Step>, is
   for index, step in steps {
     match step {
       :event(kind, tens) => history.merge(kind, day(tens * 10))
-      :sign_up(tens) => history.resubscribe(day(tens * 10))
+      :sign_up(tens) => history.sign_up(day(tens * 10))
     }
 
     expect history.reason() == expected_reason(steps[..index + 1])

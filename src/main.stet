@@ -113,7 +113,7 @@ fn lift(folder: Path, person: Address, signed_up_at: Moment) -> u8 {
   // If it reports a result, the saved list has the sign-up.
   claim if succeeds {
     last store.save(_, saved) returned _
-      and saved.list.history(person).resubscribed_at is some(recorded)
+      and saved.list.history(person).signed_up_at is some(recorded)
       and recorded >= signed_up_at
       and (result == 0) == not saved.list.suppresses(person)
   }
@@ -123,7 +123,7 @@ fn lift(folder: Path, person: Address, signed_up_at: Moment) -> u8 {
 
   _lock = store.lock(folder)
   var state = load_existing(folder)
-  state.list.resubscribe(person, signed_up_at)
+  state.list.sign_up(person, signed_up_at)
   store.save(folder, state)
 
   Console.print(explain(person, state.list.history(person)))
@@ -320,8 +320,8 @@ claim before sheet.read(contents, _) {
 // later.
 claim before store.save(_, saved) {
   last store.load returned loaded and every person: Address {
-    was = store.or_empty(loaded).list.history(person).resubscribed_at
-    now = saved.list.history(person).resubscribed_at
+    was = store.or_empty(loaded).list.history(person).signed_up_at
+    now = saved.list.history(person).signed_up_at
     now == was
       or (now is some(at)
         and at >= (was else at)

@@ -66,8 +66,8 @@ pub proof fn included_events_suppress(list: Suppressions, event: Event) {
 
   claim list.suppresses(event.address)
     or (event.kind is :unsubscribe
-      and list.history(event.address).resubscribed_at is some(resubscribed)
-      and resubscribed > event.at)
+      and list.history(event.address).signed_up_at is some(signed_up)
+      and signed_up > event.at)
 }
 
 // Whether mail may still go to the address after this event.
@@ -87,7 +87,7 @@ pub spec fn Suppressions.keeps(self, earlier: Suppressions) -> Bool {
 pub spec fn Suppressions.only_adds_to(self, earlier: Suppressions) -> Bool {
   @keeps(earlier) and every person: Address {
     (now, was) = (@history(person), earlier.history(person))
-    now.resubscribed_at == was.resubscribed_at
+    now.signed_up_at == was.signed_up_at
       and (@suppresses(person) or not earlier.suppresses(person))
       and history.strength(now.reason()) >= history.strength(was.reason())
   }
@@ -136,7 +136,7 @@ pub fn Suppressions.merge_all(edit self, events: [Event]) {
   for event in events { @merge(event) }
 }
 
-pub fn Suppressions.resubscribe(edit self, person: Address, at: Moment) {
+pub fn Suppressions.sign_up(edit self, person: Address, at: Moment) {
   claim @keeps(old self)
   claim every other: Address {
     other == person or @history(other) == (old self).history(other)
@@ -153,10 +153,10 @@ pub fn Suppressions.resubscribe(edit self, person: Address, at: Moment) {
 
   claim @history(person) == History {
     ..(old self).history(person),
-    resubscribed_at: max((old self).history(person).resubscribed_at else at, at),
+    signed_up_at: max((old self).history(person).signed_up_at else at, at),
   }
 
-  @histories.get_or_insert(person, History {}).resubscribe(at)
+  @histories.get_or_insert(person, History {}).sign_up(at)
 }
 
 // ## Events that earlier releases saved
