@@ -16,6 +16,7 @@ import ./feed
 import ./records
 import ./pulling { Puller }
 import ./queue
+import ./sending
 import ./services
 import ./sheet
 import ./store
@@ -62,15 +63,6 @@ type Refusal = no_list | no_list_for_import | future_sign_up | bad_setting(LogLi
 // Exits with 1 if a batch stays in the queue.
 fn run_sync(folder: Path, given: Sync) -> u8 {
   claim if succeeds and result == 0 { last sync.sync returned 0 }
-
-  // Every copy that isn't suppressed is in each call.
-  claim before services.Services.submit(_, _, outgoing) {
-    last store.save(_, saved) returned _ and every person: Address {
-      not given.names_copy(person)
-        or saved.list.suppresses(person)
-        or outgoing.recipients.has(person)
-    }
-  }
 
   servers = services.from_env(given.rate) catch e { fail Refusal.bad_setting("{e}") }
   copies = given.copy_to.map(text => address.normalize(text))
@@ -452,25 +444,11 @@ claim before queue.close_and_remove(_, name, contents) {
 
 // A batch is submitted, or taken for done, only if its name was free, or had an open record of the
 // same contents.
-claim before services.Services.submit(_, name, _) { may_use_name(name) }
-claim before queue.copy_to_sent(_, name, _) { may_use_name(name) }
-
-spec fn may_use_name(name: Str) -> Bool {
-  last records.load(_, recorded_name) returned earlier
-    and last queue.load(_, loaded_name) returned queued
-    and recorded_name == name
-    and loaded_name == name
-    and (earlier is none or earlier == records.open_for(queued.contents))
-}
+claim before services.Services.submit(_, name, _) { sending.may_use_name(name) }
+claim before queue.copy_to_sent(_, name, _) { sending.may_use_name(name) }
 
 // Its record is saved before the call, so that it outlasts a kill during it.
-claim before services.Services.submit(_, name, _) {
-  last queue.load returned queued
-    and last records.save(_, recorded_name, record) returned _
-    and recorded_name == name
-    and record == records.open_for(queued.contents)
-    and after records.remove(_, _) returned _ { records.save called }
-}
+claim before services.Services.submit(_, name, _) { sending.has_saved_record(name) }
 
 // A record is never changed to other contents, and is never opened again.
 claim before records.save(_, name, record) {

@@ -82,6 +82,19 @@ pub data Sender { folder: Path, servers: Services, copies: List<Address> }
 pub type Outcome = done | held(why: LogLine)
 
 pub fn Sender.send(self, name: Str, list: Suppressions) -> Outcome {
+  // Main's rules about each call are proved from this one. With the code of a whole run to read,
+  // the prover doesn't get as far as `decide`.
+  claim before Services.submit(_, submitted_name, outgoing) {
+    submitted_name == name
+      and Services.submit never called
+      and last queue.standing(_, checked_name) returned :new
+      and checked_name == name
+      and may_use_name(name)
+      and has_saved_record(name)
+      and last queue.load returned queued
+      and is_call_for(outgoing, queued.batch, @copies, list)
+  }
+
   fate = decide(@folder, name, list) catch e { :hold("{e}") }
   match fate {
     :hold(why) => :held(why)
@@ -140,4 +153,40 @@ fn Sender.counts(self, filtered: Filtered, copied: Int = 0) -> Text {
   suppressed = Set.of(filtered.queued.batch.recipients).size - submitted
   ending = if @copies.is_empty() { "" } else { ", {copied} copied" }
   "{submitted} submitted, {suppressed} suppressed{ending}"
+}
+
+// ## Terms for the claims
+
+// Whether the name was free, or had an open record of the batch that was loaded.
+pub spec fn may_use_name(name: Str) -> Bool {
+  last records.load(_, recorded_name) returned earlier
+    and last queue.load(_, loaded_name) returned queued
+    and recorded_name == name
+    and loaded_name == name
+    and (earlier is none or earlier == records.open_for(queued.contents))
+}
+
+// Whether the name's open record of that batch has been saved, and not removed since.
+pub spec fn has_saved_record(name: Str) -> Bool {
+  last queue.load returned queued
+    and last records.save(_, recorded_name, record) returned _
+    and recorded_name == name
+    and record == records.open_for(queued.contents)
+    and after records.remove(_, _) returned _ { records.save called }
+}
+
+// Whether the call has the queued message, some of its own recipients and then the copies, and
+// leaves out just those who are suppressed or are in it already.
+spec fn is_call_for(outgoing: Batch, queued: Batch, copies: [Address], list: Suppressions) -> Bool {
+  (mailed, own) = (outgoing.recipients, queued.recipients)
+  outgoing == Batch { ..queued, recipients: mailed }
+    and (every person: Address {
+      mailed.has(person)
+        == ((own.has(person) or copies.has(person)) and not list.suppresses(person))
+    })
+    and (every person in mailed { mailed.count_of(person) == 1 })
+    and (any person in mailed { own.has(person) })
+    and every j, person in mailed {
+      not own.has(person) or every i in 0..j { own.has(mailed[i]) }
+    }
 }
