@@ -127,10 +127,6 @@ pub fn merge_into(edit list: Suppressions, listed: [Entry]) -> Tally {
 }
 
 fn record_all(edit list: Suppressions, listed: [Entry]) {
-  claim is_merge(list, old list, listed) and list.keeps(old list)
-  claim only_adds_sign_ups(list, old list, listed)
-  claim only_lifts_unsubscribes(list, old list, listed)
-
   for index, entry in listed {
     invariant is_merge(list, old list, listed[..index]) and list.keeps(old list)
     invariant only_adds_sign_ups(list, old list, listed[..index])

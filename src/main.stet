@@ -403,6 +403,8 @@ spec fn Sync.names_copy(self, person: Address) -> Bool {
   any text in @copy_to { Str(person) == address.normalized(text) }
 }
 
+// ## Rules: sent/, and leaving the queue
+
 // No batch is submitted if sent/ has one of that name.
 claim before services.Services.submit(_, name, _) {
   last queue.standing(_, checked_name) returned :new and checked_name == name
@@ -482,4 +484,6 @@ claim never uses files except [
 ]
 
 claim never uses network except [feed.fetch_page, services.Services.submit]
+
+// So the rules about pages see every request to a feed.
 claim never uses feed.fetch_page except [Puller.next_page]

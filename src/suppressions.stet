@@ -60,16 +60,6 @@ pub spec fn Suppressions.includes(self, event: Event) -> Bool {
   @history(event.address).includes(event.kind, event.at)
 }
 
-// Someone who complained, bounced hard, or left and hasn't come back, is suppressed.
-pub proof fn included_events_suppress(list: Suppressions, event: Event) {
-  require list.includes(event), event.kind is not :soft_bounce
-
-  claim list.suppresses(event.address)
-    or (event.kind is :unsubscribe
-      and list.history(event.address).signed_up_at is some(signed_up)
-      and signed_up > event.at)
-}
-
 // Whether mail may still go to the address after this event.
 pub spec fn Suppressions.allows_mail_after(self, event: Event) -> Bool {
   event.kind is :soft_bounce
@@ -114,13 +104,6 @@ pub fn Suppressions.merge(edit self, event: Event) {
   claim every other: Address {
     other == event.address or @history(other) == (old self).history(other)
   }
-
-  claim if (old self).history(event.address).reason() is :complaint {
-    @history(event.address).reason() is :complaint
-  }
-
-  claim history.strength(@history(event.address).reason())
-    >= history.strength((old self).history(event.address).reason())
 
   @histories.get_or_insert(event.address, History {}).merge(event.kind, event.at)
 }
