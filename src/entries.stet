@@ -126,9 +126,12 @@ pub fn merge_into(edit list: Suppressions, listed: [Entry]) -> Tally {
   }
 }
 
+// The loop has an invariant for each of `merge_into`'s claims.
 fn record_all(edit list: Suppressions, listed: [Entry]) {
   for index, entry in listed {
     invariant is_merge(list, old list, listed[..index]) and list.keeps(old list)
+
+    // Each sign-up so far is the old one, or came from an entry that's done.
     invariant only_adds_sign_ups(list, old list, listed[..index])
     invariant every person: Address {
       (now, was) = (list.history(person), (old list).history(person))

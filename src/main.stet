@@ -66,6 +66,8 @@ fn run_sync(folder: Path, given: Sync) -> u8 {
 
   servers = services.from_env(given.rate) catch e { fail Refusal.bad_setting("{e}") }
   copies = given.copy_to.map(text => address.normalize(text))
+
+  // The rules about copies speak of the command line, and `sync` only sees this list.
   prove every person: Address { copies.has(person) == given.names_copy(person) }
 
   held = sync.sync(folder, servers, may_rebuild: given.rebuild, copies: copies)
