@@ -738,10 +738,7 @@ test "the next run goes on from where each feed ended" {
     expect run_command("sync").exit_code == 0
 
     report("preferences", "unsubscribe", "bob@example.com")
-    since = checkpoint()
-    expect run_command("sync").exit_code == 0
-    expect since.outgoing_calls("GET /events?after=5").size == 1
-    expect since.outgoing_calls("GET").size == 2
+    expect feed_requests("sync") == ["provider /events?after=5", "preferences /events?after=0"]
     expect is_suppressed("ann@example.com") and is_suppressed("bob@example.com")
   })
 }
@@ -801,7 +798,7 @@ test "someone who leaves straight after a lift gets no mail" {
     left = json.object().put("type", "unsubscribe").put("address", "bob@example.com")
     Peers.feeds["preferences"] = [left.put("at", "2027-03-01T09:00:30Z").finish()]
     enqueue("1.json", ["bob@example.com"])
-    expect run_command("sync") == CommandResult { stdout: "1.json: 0 submitted, 1 suppressed\n" }
+    expect_sync(["1.json: 0 submitted, 1 suppressed"], posts: [])
   })
 }
 
@@ -1024,10 +1021,9 @@ test "sync submits each batch without its suppressed addresses, and moves it to 
     enqueue("2.json", ["ann@example.com"])
     enqueue("3.json.part", ["dan@example.com"])
 
-    since = checkpoint()
-    summary = "1.json: 1 submitted, 2 suppressed\n2.json: 0 submitted, 1 suppressed\n"
-    expect run_command("sync") == CommandResult { stdout: summary }
-    expect since.outgoing_calls("POST").map(call => call.body) == [batch_json(["cat@example.com"])]
+    expect_sync(["1.json: 1 submitted, 2 suppressed", "2.json: 0 submitted, 1 suppressed"], posts: [
+      batch_json(["cat@example.com"]),
+    ])
     expect read_file("data/sent/2.json") == batch_json(["ann@example.com"])
     expect run_command("sync") == CommandResult {} and is_queued("3.json.part")
   })
@@ -1037,8 +1033,7 @@ test "a batch's line counts a recipient once, however often they're listed" {
   with_services(() => {
     report("provider", "complaint", "ann@example.com")
     enqueue("1.json", ["ann@example.com", "ann@Example.COM", "bob@example.com", "bob@example.com"])
-    stdout = "1.json: 1 submitted, 1 suppressed\n"
-    expect sync_posts() == (CommandResult { stdout }, [batch_json(["bob@example.com"])])
+    expect_sync(["1.json: 1 submitted, 1 suppressed"], posts: [batch_json(["bob@example.com"])])
   })
 }
 
@@ -1086,7 +1081,7 @@ test "a complaint that an earlier run pulled is kept, whatever else is saved" {
 
     report("provider", "soft_bounce", "ann@example.com", 2)
     enqueue("1.json", ["ann@example.com", "cat@example.com"])
-    expect run_command("sync") == CommandResult { stdout: "1.json: 1 submitted, 1 suppressed\n" }
+    expect_sync(["1.json: 1 submitted, 1 suppressed"], posts: [batch_json(["cat@example.com"])])
     expect Peers.sent["1.json"] == ["cat@example.com"]
   })
 }
@@ -1266,8 +1261,7 @@ test "a batch with the name of an earlier one is held" {
     expect run_command("sync").exit_code == 0
 
     enqueue("weekly.json", ["dan@example.com"])
-    run = run_command("sync")
-    expect run.exit_code == 1 and run.stderr.contains("already sent") and is_queued("weekly.json")
+    expect_held("weekly.json", name_was_used)
   })
 }
 
@@ -1293,9 +1287,9 @@ test "a redirect or an error doesn't confirm a batch" {
 fn count_tries(status: u16, headers: List<(Text, Text)> = []) -> Int {
   enqueue("1.json", ["cat@example.com"])
   set_peer_behavior("provider", Behavior { path: "/batches", response: :status(status), headers })
-  since = checkpoint()
-  expect run_command("sync").exit_code == 1 and is_queued("1.json")
-  since.outgoing_calls("POST").size
+  (run, posts) = sync_posts()
+  expect run.exit_code == 1 and is_queued("1.json")
+  posts.size
 }
 
 test "a batch is tried four times" {
@@ -1318,7 +1312,7 @@ test "a batch that's in both folders isn't submitted again" {
     // A run that dies during the move may or may not have closed the name.
     enqueue("1.json", ["cat@example.com"])
     write_file("data/sent/1.json", batch_json(["cat@example.com"]))
-    expect sync_posts() == (CommandResult { stdout: "1.json: already sent\n" }, [])
+    expect_sync(["1.json: already sent"], posts: [])
     expect not is_queued("1.json")
   })
 }
@@ -1331,23 +1325,23 @@ test "a batch whose replies are lost is filtered afresh, and sent once" {
 
     set_peer_behavior("provider", Behavior { path: "/batches" })
     report("provider", "complaint", "ann@example.com")
-    since = checkpoint()
-    expect run_command("sync").exit_code == 0
-    expect since.outgoing_calls("POST").map(call => call.body) == [batch_json(["cat@example.com"])]
+    expect_sync(["1.json: 1 submitted, 1 suppressed"], posts: [batch_json(["cat@example.com"])])
     expect Peers.sent.size == 1
   })
 }
 
 // ## A batch's name
 
-const earlier_version_held =
-  "syncer: jan.json stays in the queue: an earlier version may have been sent under that name\n"
+// The bodies of the batches that have been posted since then.
+fn posts_since(since: scenarios.Checkpoint) -> List<Text> {
+  since.outgoing_calls("POST").map(call => call.body)
+}
 
 // Runs a sync, and returns how it ended and the bodies that it posted.
 fn sync_posts(options: Str = "") -> (CommandResult, List<Text>) {
   since = checkpoint()
   run = run_command("sync {options}")
-  (run, since.outgoing_calls("POST").map(call => call.body))
+  (run, posts_since(since))
 }
 
 test "a batch that may have been sent keeps its name, even once sent/ is cleared" {
@@ -1359,7 +1353,7 @@ test "a batch that may have been sent keeps its name, even once sent/ is cleared
     enqueue("jan.json", ["ann@example.com", "bob@example.com"])
     enqueue("later.json", ["cat@example.com"])
     stdout = "later.json: 1 submitted, 0 suppressed\n"
-    held = CommandResult { exit_code: 1, stdout, stderr: earlier_version_held }
+    held = CommandResult { exit_code: 1, stdout, stderr: held_line("jan.json", name_was_tried) }
     expect sync_posts() == (held, [batch_json(["cat@example.com"])])
 
     enqueue("jan.json", ["ann@example.com"])
@@ -1367,8 +1361,7 @@ test "a batch that may have been sent keeps its name, even once sent/ is cleared
 
     for name in ["jan.json", "later.json"] { remove_file("data/sent/{name}") }
     enqueue("jan.json", ["ann@example.com"])
-    stderr = "syncer: jan.json stays in the queue: another batch with that name was already sent\n"
-    expect sync_posts() == (CommandResult { exit_code: 1, stderr }, [])
+    expect_held("jan.json", name_was_used)
   })
 }
 
@@ -1391,7 +1384,7 @@ test "a malformed version, or one with nobody left to mail, doesn't take over a 
     expect run_command("sync").exit_code == 1
 
     write_file("data/queue/jan.json", each("\{", batch_json([])))
-    expect sync_posts() == (CommandResult { exit_code: 1, stderr: earlier_version_held }, [])
+    expect_held("jan.json", name_was_tried)
   })
 }
 
@@ -1406,32 +1399,23 @@ test "a batch that needed no call leaves its name free once sent/ is cleared" {
   })
 }
 
-test "a damaged record holds its own batch, and no other" {
+test "a damaged record holds its own batch and no other, whether or not that's in sent/ too" {
   with_services(() => {
-    expect run_command("sync").exit_code == 0
-    for name in ["1.json", "2.json"] { enqueue(name, ["cat@example.com"]) }
-    write_file("data/tried/1.json", each("", "\{\}"))
-    run = run_command("sync")
-    expect run.exit_code == 1 and run.stderr.contains("tried/ is damaged")
-    expect Peers.sent.keys() == ["2.json"]
-  })
-}
-
-test "a damaged record holds its own batch, and no other, if that batch is in sent/ too" {
-  with_services(() => {
-    enqueue("1.json", ["bob@example.com"])
+    if each(true, false) { enqueue("1.json", ["bob@example.com"]) }
     expect run_command("sync").exit_code == 0
 
     enqueue("1.json", ["bob@example.com"])
-    write_file("data/tried/1.json", "")
     enqueue("2.json", ["cat@example.com"])
-    expect run_command("sync") == CommandResult {
+    (record, fault) = each(("", "must be JSON, but is empty"), ("\{\}", `"sha256": is needed`))
+    write_file("data/tried/1.json", record)
+    (run, posts) = sync_posts()
+    expect run == CommandResult {
       exit_code: 1,
       stdout: "2.json: 1 submitted, 0 suppressed\n",
-      stderr: "syncer: 1.json stays in the queue: a file in tried/ is damaged: "
-        + "must be JSON, but is empty\n",
+      stderr: held_line("1.json", "a file in tried/ is damaged: {fault}"),
     }
 
+    expect posts == [batch_json(["cat@example.com"])] and Peers.sent.has("2.json")
     expect is_queued("1.json")
   })
 }
@@ -1488,7 +1472,7 @@ test "whatever the provider answers, a name is free until something may have gon
       if is_confirmed or (owner else recipient) != recipient {
         (run, posts) = sync_posts()
         expect run.exit_code == 1 and run.stdout == "" and posts.is_empty()
-        expect owner == recipient or run.stderr == earlier_version_held
+        expect owner == recipient or run.stderr == held_line("jan.json", name_was_tried)
       } else if mishap is :killed_during_call {
         kill_sync_during_call()
         owner = recipient
@@ -1567,10 +1551,12 @@ fn expect_sync(printed: [Str], posts: [Text], options: Str = "") {
   expect run == CommandResult { stdout: lines(printed) } and posted == posts
 }
 
+fn held_line(name: Str, why: Str) -> Text { "syncer: {name} stays in the queue: {why}\n" }
+
 // Runs a sync that has to hold just this batch, with no call.
 fn expect_held(name: Str, why: Str) {
-  stderr = "syncer: {name} stays in the queue: {why}\n"
-  expect sync_posts() == (CommandResult { exit_code: 1, stderr }, []) and is_queued(name)
+  expect sync_posts() == (CommandResult { exit_code: 1, stderr: held_line(name, why) }, [])
+  expect is_queued(name)
 }
 
 const cannot_tell = "it matches the file in sent/, but tried/ has no record of whether it went out"
@@ -1580,8 +1566,7 @@ test "a batch that needed no call is held if it's queued again once someone in i
     report("preferences", "unsubscribe", "bob@example.com")
     for _ in 0..2 {
       enqueue("welcome.json", ["bob@example.com"])
-      expect sync_posts()
-        == (CommandResult { stdout: "welcome.json: 0 submitted, 1 suppressed\n" }, [])
+      expect_sync(["welcome.json: 0 submitted, 1 suppressed"], posts: [])
       expect not is_queued("welcome.json")
     }
 
@@ -1612,7 +1597,7 @@ test "sent/ keeps what was sent when a linked draft is overwritten, and the new 
 
     overwrite("draft.json", batch_json(["cat@example.com"]))
     file_details.make_hard_link("draft.json", "data/queue/news.json")
-    expect_held("news.json", "another batch with that name was already sent")
+    expect_held("news.json", name_was_used)
     expect read_file("data/sent/news.json") == batch_json(["bob@example.com"])
   })
 }
@@ -1623,11 +1608,11 @@ test "a copy of a file in sent/ is dropped only if that file is as it was sent" 
     expect run_command("sync").exit_code == 0
 
     io.copy_file("data/sent/news.json", "data/queue/news.json")
-    expect sync_posts() == (CommandResult { stdout: "news.json: already sent\n" }, [])
+    expect_sync(["news.json: already sent"], posts: [])
 
     write_file("data/sent/news.json", batch_json(["bob@example.com", "cat@example.com"]))
     io.copy_file("data/sent/news.json", "data/queue/news.json")
-    expect_held("news.json", "an earlier version may have been sent under that name")
+    expect_held("news.json", name_was_tried)
   })
 }
 
@@ -1810,19 +1795,19 @@ test "copies go in each batch's own call, for one run, and aren't part of its fi
     enqueue("2.json", ["cat@example.com"])
 
     copies: List<Text> = ["test@team.example", "Archive@team.example"]
-    stdout = lines([
-      "1.json: 2 submitted, 1 suppressed, 2 copied",
-      "2.json: 1 submitted, 0 suppressed, 2 copied",
-    ])
-    (run, posts) = sync_posts("--copy-to test@Team.Example --copy-to Archive@team.example")
-    expect run == CommandResult { stdout }
-    expect posts == [batch_json(everyone[1..] + copies), batch_json(everyone[2..] + copies)]
+    expect_sync(
+      [
+        "1.json: 2 submitted, 1 suppressed, 2 copied",
+        "2.json: 1 submitted, 0 suppressed, 2 copied",
+      ],
+      posts: [batch_json(everyone[1..] + copies), batch_json(everyone[2..] + copies)],
+      options: "--copy-to test@Team.Example --copy-to Archive@team.example",
+    )
     expect read_file("data/sent/1.json") == batch_json(everyone)
     expect read_file("data/sent/2.json") == batch_json(["cat@example.com"])
 
     enqueue("3.json", ["bob@example.com"])
-    alone = CommandResult { stdout: "3.json: 1 submitted, 0 suppressed\n" }
-    expect sync_posts() == (alone, [batch_json(["bob@example.com"])])
+    expect_sync(["3.json: 1 submitted, 0 suppressed"], posts: [batch_json(["bob@example.com"])])
   })
 }
 
@@ -1830,8 +1815,11 @@ test "a copy is never the only reason for a call" {
   with_services(() => {
     report("provider", "complaint", "ann@example.com")
     enqueue("1.json", ["ann@example.com"])
-    stdout = "1.json: 0 submitted, 1 suppressed, 0 copied\n"
-    expect sync_posts(copy_to_archive) == (CommandResult { stdout }, [])
+    expect_sync(
+      ["1.json: 0 submitted, 1 suppressed, 0 copied"],
+      posts: [],
+      options: copy_to_archive,
+    )
     expect read_file("data/sent/1.json") == batch_json(["ann@example.com"])
     expect not is_queued("1.json")
   })
@@ -1845,8 +1833,11 @@ test "an unconfirmed batch is retried with other copies under the same key" {
     expect run_command("sync").exit_code == 1 and is_queued("1.json")
 
     both: List<Text> = ["bob@example.com", "archive@team.example"]
-    stdout = "1.json: 1 submitted, 0 suppressed, 1 copied\n"
-    expect sync_posts(copy_to_archive) == (CommandResult { stdout }, [batch_json(both)])
+    expect_sync(
+      ["1.json: 1 submitted, 0 suppressed, 1 copied"],
+      posts: [batch_json(both)],
+      options: copy_to_archive,
+    )
 
     // If the earlier try got through, the provider doesn't send the copy.
     expect Peers.sent.keys() == ["1.json"]
@@ -1876,8 +1867,7 @@ test "copies don't change the line of a batch that's held, or was already sent" 
     expect run_command("sync {copy_to_archive}") == CommandResult {
       exit_code: 1,
       stdout: "1.json: already sent\n",
-      stderr: "syncer: 2.json stays in the queue: the provider didn't confirm it: "
-        + "the peer refused it: 422\n",
+      stderr: held_line("2.json", "the provider didn't confirm it: the peer refused it: 422"),
     }
   })
 }
@@ -2016,7 +2006,7 @@ test "two syncs and a lift at once submit each batch once, and lose no change" {
     runs = simulate(only: [], () => tasks.map_index(3, i => run_command(commands[i])))
 
     expect runs.all(run => run.exit_code == 0)
-    expect since.outgoing_calls("POST").map(call => call.body) == [batch_json(["cat@example.com"])]
+    expect posts_since(since) == [batch_json(["cat@example.com"])]
     expect is_suppressed("ann@example.com") and not is_suppressed("eve@example.com")
   })
 }
@@ -2032,8 +2022,7 @@ test "two syncs at once submit a batch once, with the copies of the one that rep
     first = if runs[0].stdout == "" { 1 } else { 0 }
     expect runs[first] == CommandResult { stdout: "1.json: 1 submitted, 0 suppressed, 1 copied\n" }
     expect runs[1 - first] == CommandResult {}
-    expect since.outgoing_calls("POST").map(call => call.body)
-      == [batch_json(["cat@example.com", copies[first]])]
+    expect posts_since(since) == [batch_json(["cat@example.com", copies[first]])]
   })
 }
 
@@ -2074,7 +2063,7 @@ test "a batch that replaces one that's being sent is held, and sent/ has the one
     expect sync_during(() => enqueue("1.json", ["dan@example.com"])) == CommandResult {
       exit_code: 1,
       stdout: "1.json: 1 submitted, 0 suppressed\n",
-      stderr: "syncer: 1.json stays in the queue: it changed while the earlier version was sent\n",
+      stderr: held_line("1.json", "it changed while the earlier version was sent"),
     }
 
     expect read_file("data/sent/1.json") == batch_json(["cat@example.com"])
