@@ -1458,16 +1458,16 @@ test "a record that's damaged during its batch's call doesn't stop the next" {
 
 type Answers = List<Answer> where it.size <= 4
 type Mishap = no_mishap | killed_during_call | power_cut_after | list_rebuilt
-data Attempt { recipient: Person, answers: Answers, mishap: Mishap }
+data Attempt { recipient: AnnOrBob, answers: Answers, mishap: Mishap }
 type Attempts = List<Attempt> where it.size <= 5
 
 test "whatever the provider answers, a name is free until something may have gone out under it" (
   attempts: Attempts,
 ) {
   with_services(() => {
-    var owner: Person? = none, is_confirmed = false
+    var owner: AnnOrBob? = none, is_confirmed = false
     for Attempt { recipient, answers, mishap } in attempts {
-      enqueue("jan.json", ["{recipient.name}@example.com"])
+      enqueue("jan.json", [recipient.address()])
       Peers.answers = answers
       if is_confirmed or (owner else recipient) != recipient {
         (run, posts) = sync_posts()
@@ -1484,7 +1484,7 @@ test "whatever the provider answers, a name is free until something may have gon
         expect not posts.is_empty() and run.exit_code == if is_confirmed { 0 } else { 1 }
 
         // What's reported as submitted is what went out.
-        expect run.stdout == "" or Peers.sent["jan.json"] == ["{recipient.name}@example.com"]
+        expect run.stdout == "" or Peers.sent["jan.json"] == [recipient.address()]
       }
 
       if read_file("data/sent/jan.json") is not none { remove_file("data/sent/jan.json") }
@@ -1501,11 +1501,7 @@ fn rebuild_list() {
 }
 
 fn kill_sync_during_call() {
-  set_peer_behavior("provider", Behavior { path: "/batches", delay: 10s })
-  since = checkpoint()
-  process = start_command("sync")
-  wait_for(5s, () => not since.outgoing_calls("POST").is_empty())
-  process.signal(:kill)
+  start_sync_until_call().signal(:kill)
   wait(20s)
   set_peer_behavior("provider", Behavior { path: "/batches" })
 }
@@ -1691,11 +1687,11 @@ test "what becomes of a batch, for everything that sent/ and tried/ may have und
 }
 
 type Queuing = written | hard_link | symbolic_link
-type Meddling = left_alone | sent_cleared | sent_edited(Person) | record_lost
-data Round { meddling: Meddling, recipient: Person, queuing: Queuing, is_suppressed: Bool }
+type Meddling = left_alone | sent_cleared | sent_edited(AnnOrBob) | record_lost
+data Round { meddling: Meddling, recipient: AnnOrBob, queuing: Queuing, is_suppressed: Bool }
 type Rounds = List<Round> where it.size <= 5
 
-fn batch_for(person: Person) -> Text { batch_json(["{person.name}@example.com"]) }
+fn batch_for(person: Person) -> Text { batch_json([person.address()]) }
 
 fn queue_from_draft(person: Person, queuing: Queuing) {
   overwrite("data/queue/draft", batch_for(person))
@@ -1712,7 +1708,7 @@ test "however a batch is queued, it leaves only if it went out or has nobody to 
 ) {
   with_services(() => {
     expect run_command("sync").exit_code == 0
-    var posted: Person? = none, in_sent: Person? = none
+    var posted: AnnOrBob? = none, in_sent: AnnOrBob? = none
     for Round { meddling, recipient, queuing, is_suppressed } in rounds {
       match meddling {
         :left_alone => {}
@@ -1730,7 +1726,7 @@ test "however a batch is queued, it leaves only if it went out or has nobody to 
         }
       }
 
-      write_complainers(if is_suppressed { ["{recipient.name}@example.com"] } else { [] })
+      write_complainers(if is_suppressed { [recipient.address()] } else { [] })
       queue_from_draft(recipient, queuing)
       (run, posts) = sync_posts()
 
@@ -1894,27 +1890,24 @@ test "a copy that bounces from one batch is kept out of the next" {
   })
 }
 
-type Mailbox = ann | bob | cat
-data Mention { mailbox: Mailbox, is_shouted: Bool }
+data Mention { person: Person, is_shouted: Bool }
 
 fn Mention.spelling(self) -> Text {
-  "{@mailbox.name}@{if @is_shouted { "EXAMPLE.COM" } else { "example.com" }}"
+  "{@person.name}@{if @is_shouted { "EXAMPLE.COM" } else { "example.com" }}"
 }
 
 test "each number in a batch's line counts different people" (
   listed: List<Mention>,
   copied: Mention,
-  complainers: Set<Mailbox>,
+  complainers: Set<Person>,
 ) {
   with_services(() => {
-    for mailbox in complainers {
-      report("provider", "complaint", "{mailbox.name}@example.com")
-    }
+    for person in complainers { report("provider", "complaint", person.address()) }
 
     enqueue("1.json", listed.map(mention => mention.spelling()))
     run = run_command("sync --copy-to {copied.spelling()} --copy-to {copied.spelling()}")
 
-    people = Set.of(listed.map(mention => mention.mailbox))
+    people = Set.of(listed.map(mention => mention.person))
     submitted = people.difference(complainers).size
     suppressed = people.intersection(complainers).size
     copies = (Peers.sent.get("1.json") else []).size - submitted
@@ -2046,12 +2039,18 @@ test "whatever fails, a later run keeps the earlier runs' complaints and sign-up
 
 // ## Changing the queue during a run
 
-// Runs a sync, and makes a change while the provider is slow to confirm the first batch.
-fn sync_during(change: fn()) -> CommandResult {
+// Starts a sync, and returns while the provider is slow to confirm its first batch.
+fn start_sync_until_call() -> scenarios.HostProcess {
   set_peer_behavior("provider", Behavior { path: "/batches", delay: 10s })
   since = checkpoint()
   process = start_command("sync")
-  wait_for(5s, () => not since.outgoing_calls("POST").is_empty())
+  wait_for(5s, () => not posts_since(since).is_empty())
+  process
+}
+
+// Runs a sync, and makes a change during its first batch's call.
+fn sync_during(change: fn()) -> CommandResult {
+  process = start_sync_until_call()
   change()
   exit_code = process.wait_for_exit(1m) else panic("the sync ends")
   CommandResult { exit_code, stdout: process.stdout(), stderr: process.stderr() }
@@ -2126,22 +2125,28 @@ test "however and whenever a batch is edited, sent/ has just what went out, and 
 
 // ## A model of many runs
 
-type Person = ann | bob
-type People = List<Person> where it.size <= 3
+type Person = ann | bob | cat
+
+// With only two, drawn steps are often about the same one.
+type AnnOrBob = Person where it is not :cat
+
+fn Person.address(self) -> Text { "{@name}@example.com" }
+
+type People = List<AnnOrBob> where it.size <= 3
 type Feed = provider | preferences
 type Day = Int where 1 <= it <= 4  // With so few, ties are common.
 
 type Action =
-  | complain(Feed, Person)
-  | bounce_hard(Feed, Person)
-  | bounce_softly(Feed, Person, Day)
-  | leave(Feed, Person, Day)
-  | sign_up(Person, Day)
-  | leave_by_letter(Person, Day)
-  | sign_up_by_letter(Person, Day)
+  | complain(Feed, AnnOrBob)
+  | bounce_hard(Feed, AnnOrBob)
+  | bounce_softly(Feed, AnnOrBob, Day)
+  | leave(Feed, AnnOrBob, Day)
+  | sign_up(AnnOrBob, Day)
+  | leave_by_letter(AnnOrBob, Day)
+  | sign_up_by_letter(AnnOrBob, Day)
   | restore_from_export
-  | send
-  | send_with_copies(own: People, copies: People)
+  | send_to_all
+  | send(own: People, copies: People)
   | sync_while_down(Feed)
   | lose_power
   | mislay_list
@@ -2173,8 +2178,8 @@ fn may_get_mail(person: Person, past: [Action]) -> Bool {
 // What `why`, `lift` and `import` should print on standard error.
 fn warning_after(past: [Action]) -> Text {
   latest = past.last_where(
-    action => action is :send
-      | :send_with_copies(_, _)
+    action => action is :send_to_all
+      | :send(_, _)
       | :move(_)
       | :sync_while_down(_)
       | :restore_from_export
@@ -2200,13 +2205,13 @@ fn import_row(address_and_type: Str, day: Day, past: [Action]) {
 fn reached(people: [Person], past: [Action]) -> List<Text> {
   var addresses = List<Text>()
   for person in people {
-    if may_get_mail(person, past) { addresses.push_unique("{person.name}@example.com") }
+    if may_get_mail(person, past) { addresses.push_unique(person.address()) }
   }
 
   addresses
 }
 
-fn send_with_copies(own: People, copies: People, past: [Action]) {
+fn send(own: People, copies: People, past: [Action]) {
   name = "{past.size}.json"
   enqueue(name, own.map(person => "{person.name}@EXAMPLE.com"))
   run = sync_after(past, copies.map(person => "--copy-to {person.name}@Example.com").join(" "))
@@ -2226,8 +2231,7 @@ fn perform(action: Action, past: [Action]) {
   match action {
     :complain(from, who) => report(from.name, "complaint", "{who.name}@Example.com")
     :bounce_hard(from, who) => report(from.name, "hard_bounce", "<{who.name}@example.com>")
-    :bounce_softly(from, who, day) =>
-      report(from.name, "soft_bounce", "{who.name}@example.com", day)
+    :bounce_softly(from, who, day) => report(from.name, "soft_bounce", who.address(), day)
     :leave(from, who, day) => report(from.name, "unsubscribe", "{who.name}@example.COM", day)
     :sign_up(who, day) => {
       run = run_command("lift {who.name}@example.com --at 2027-02-0{day}T00:00:00Z")
@@ -2242,14 +2246,8 @@ fn perform(action: Action, past: [Action]) {
       expect run_command("import --new backup.csv").exit_code == 0
       expect run_command("export").stdout == backup
     }
-    :send => {
-      name = "{past.size}.json"
-      enqueue(name, Person.all.map(person => "{person.name}@EXAMPLE.com"))
-      expect sync_after(past).exit_code == 0
-      allowed = Person.all.filter(person => may_get_mail(person, past))
-      expect (Peers.sent.get(name) else []) == allowed.map(person => "{person.name}@example.com")
-    }
-    :send_with_copies(own, copies) => send_with_copies(own, copies, past)
+    :send_to_all => send([:ann, :bob], [], past)
+    :send(own, copies) => send(own, copies, past)
     :sync_while_down(down) => {
       set_peer(down.name, :status(401))
       expect sync_after(past).exit_code == 3
@@ -2261,7 +2259,7 @@ fn perform(action: Action, past: [Action]) {
       Peers.feeds[feed.name] = []
     }
     :lose_power => power_loss()
-    :mislay_list => if past.has(:send) {
+    :mislay_list => if past.has(:send_to_all) {
       list = read_file("data/suppressions.json") else panic("a sync has saved it")
       remove_file("data/suppressions.json")
       since = checkpoint()
@@ -2276,7 +2274,7 @@ test "each batch goes to just those whom a model allows" (drawn: Actions, is_mil
   // A complaint or a hard bounce hides everything else, so half of the runs have none.
   var actions =
     drawn.filter(action => not (is_mild and action is :complain(_, _) | :bounce_hard(_, _)))
-  actions.push(:send)
+  actions.push(:send_to_all)
   with_services(() => {
     expect sync_after([]).exit_code == 0
     for index, action in actions {
