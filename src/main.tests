@@ -7,43 +7,29 @@ import sha256
 import tasks
 import unix
 import server/scenarios {
-  Behavior, FakeResponse, PeerRequest, Peers, checkpoint, peer_address, power_loss, set_disk_fault,
-  set_peer, set_peer_behavior, CommandResult, check_all_or_nothing, check_concurrent, read_file,
-  remove_file, run_command, start_command, wait, wait_for, write_file,
+  Behavior, CommandResult, Peers, check_all_or_nothing, check_concurrent, checkpoint, peer_address,
+  power_loss, read_file, remove_file, run_command, set_disk_fault, set_peer, set_peer_behavior,
+  start_command, wait, write_file,
+}
+import ./scenes/helpers {
+  AnnOrBob, Person, bob_returns, lift_command, lines, may_be_behind, refused, saved_list, warned,
+  with_saved_list, write_complainers, write_sheet,
+}
+import ./scenes/servers {
+  Answer, World, batch_json, enqueue, event_json, expect_held, expect_sync, feed_requests,
+  held_line, is_queued, is_suppressed, name_was_tried, name_was_used, posts_since, report,
+  start_sync_until_call, sync_during, sync_posts, with_services,
 }
 
-with scenarios
+with scenarios, Peers = World {}
 
 // ## Explaining and lifting
-
-const saved_list = """
-  \{"list": \{"histories": \{
-    "ann@example.com": \{
-      "complained_at": "2027-01-04T00:00:00Z",
-      "hard_bounced_at": "2027-01-05T00:00:00Z",
-      "unsubscribed_at": "2027-01-06T00:00:00Z",
-      "soft_bounces": ["2027-01-01T00:00:00Z", "2027-01-03T00:00:00Z", "2027-01-02T00:00:00Z"]
-    \},
-    "bob@example.com": \{"unsubscribed_at": "2027-02-01T00:00:00Z"\}
-  \}\}\}
-  """
 
 const bob_is_unsubscribed = """
   bob@example.com is suppressed:
     unsubscribe, last at 2027-02-01T00:00:00.000Z
 
   """
-
-// The command for someone who signed up again just as the test began.
-fn lift_command(person: Str) -> Text { "lift {person} --at 2027-03-01T09:00:00Z" }
-
-fn with_saved_list(scene: fn()) {
-  scenarios.run(main, autostart: false, files: [("data/suppressions.json", saved_list)], scene)
-}
-
-fn refused(message: Str) -> CommandResult {
-  CommandResult { exit_code: 2, stderr: "syncer: {message}\n" }
-}
 
 test "why lists every reason, strongest first" {
   with_saved_list(() => {
@@ -151,8 +137,6 @@ test "two commands at once act as if one ran after the other" {
 
 // ## Exporting
 
-fn lines(texts: [Str]) -> Text { texts.map(text => "{text}\n").join("") }
-
 test "export prints what's on record, by address, type and time" {
   with_saved_list(() => {
     expect run_command("lift bob@example.com --at 2027-02-02T00:00:00.000001Z").exit_code == 0
@@ -173,16 +157,6 @@ test "export prints what's on record, by address, type and time" {
 
     expect read_file("data/suppressions.json") == list
   })
-}
-
-// Saves a list in which each of these has complained.
-fn write_complainers(spellings: [Str]) {
-  var histories = json.object()
-  for spelling in spellings {
-    histories = histories.raw(spelling, `{"complained_at":"2027-01-04T00:00:00Z"}`)
-  }
-
-  write_file("data/suppressions.json", "\{\"list\":\{\"histories\":{histories.finish()}\}\}")
 }
 
 test "export prints just the plain addresses, unaltered and in the order of their bytes" {
@@ -227,15 +201,6 @@ test "export warns and refuses as why does" {
 }
 
 // ## Importing
-
-// Writes a file with these rows below its header.
-fn write_sheet(name: Str, rows: [Str]) { write_file(name, "address,type,at\n{lines(rows)}") }
-
-const bob_returns: [Str] = [
-  "bob@Example.com,sign_up,2027-02-02T00:00:00Z",
-  "ann@example.com,sign_up,2027-02-02T00:00:00Z",
-  "\"cat@example.com, dan@example.com\",unsubscribe,2027-02-03T00:00:00Z",
-]
 
 test "import merges a file, and says who is suppressed because of it and who no longer is" {
   with_saved_list(() => {
@@ -594,124 +559,6 @@ test "a row with a stray comma starts no list" {
   })
 }
 
-fn warned(printed: [Str]) -> CommandResult {
-  CommandResult { stdout: lines(printed), stderr: may_be_behind }
-}
-
-// ## The fake services
-
-// How the provider may take one post of a batch. A status of 0 breaks the connection.
-table Answer   | status: Int | does_send: Bool | asks_to_wait: Bool {
-  accepted     | 202         | true            | false
-  invalid      | 400         | false           | false
-  too_slow     | 408         | false           | false
-  too_many     | 429         | false           | true
-  failed_early | 500         | false           | false
-  failed_late  | 500         | true            | false
-  busy_late    | 503         | true            | true
-  redirected   | 303         | true            | false
-  cut_off      | 0           | true            | false
-}
-
-shared type World {
-  feeds: Map<Text, List<Text>> = Map(),  // each service's events as JSON, served two to a page
-  sent: Map<Text, List<Text>> = Map(),  // the recipients of each batch, by its idempotency key
-  answers: List<Answer> = [],  // how the provider takes the next posts, before it recovers
-}
-
-World is Peers {
-  fn respond(edit self, request: PeerRequest) -> FakeResponse {
-    expect request.header("authorization") == "Bearer {request.peer}-token"
-    match request.route {
-      ["GET", "events"] => @feed_page(request)
-      ["POST", "batches"] if request.peer == "provider" => @send_batch(request)
-      else => FakeResponse { status: 404 }
-    }
-  }
-}
-
-with Peers = World {}
-
-fn World.feed_page(self, request: PeerRequest) -> FakeResponse {
-  events = @feeds.get(request.peer) else []
-  start = (request.query.get("after") else "0").to_int() else return FakeResponse { status: 400 }
-  if start > events.size { return FakeResponse { status: 400 } }
-  end = min(start + 2, events.size)
-  page = json.object().raw_list("events", events[start..end])
-  FakeResponse { body: page.put("cursor", "{end}").put("has_more", end < events.size).finish() }
-}
-
-// Sends once for each key. Mail to gone@example.com bounces at once, and a batch with
-// refused@example.com is refused.
-fn World.send_batch(edit self, request: PeerRequest) -> FakeResponse {
-  key = request.header("idempotency-key") else return FakeResponse { status: 400 }
-  recipients = json.parse(request.body).at("recipients").decode<List<Text>>() catch _ {
-    return FakeResponse { status: 400 }
-  }
-
-  if recipients.is_empty() or recipients.has("refused@example.com") {
-    return FakeResponse { status: 422 }
-  }
-
-  answer = if @answers.is_empty() { Answer.accepted } else { @answers.remove(0) }
-  if answer.does_send and not @sent.has(key) {
-    @sent[key] = recipients
-    if recipients.has("gone@example.com") {
-      @feeds.get_or_insert("provider", []).push(event_json("hard_bounce", "gone@example.com", 1))
-    }
-  }
-
-  FakeResponse {
-    status: answer.status,
-    headers: if answer.asks_to_wait { [("retry-after", "1")] } else { [] },
-  }
-}
-
-fn event_json(kind: Str, recipient: Str, day: Int) -> Text {
-  at = "2027-02-{day.zero_pad(2)}T00:00:00Z"
-  json.object().put("type", kind).put("address", recipient).put("at", at).finish()
-}
-
-fn batch_json(recipients: [Text]) -> Text {
-  message = json.object().put("from", "news@team.example").put("subject", "Hi").put("body", "News")
-  message.raw_list("recipients", recipients.map(recipient => json.quote(recipient))).finish()
-}
-
-// Adds an event to a feed. It happened on that day of February.
-fn report(service: Str, kind: Str, recipient: Str, day: Int = 1) {
-  Peers.feeds.get_or_insert(service, []).push(event_json(kind, recipient, day))
-}
-
-fn enqueue(name: Str, recipients: [Text]) {
-  write_file("data/queue/{name}", batch_json(recipients))
-}
-
-// `read_file` would miss a link.
-fn is_queued(name: Str) -> Bool { io.exists("data/queue/{name}") }
-
-fn with_services(scene: fn()) {
-  settings: [Str] = [
-    "PROVIDER_URL={peer_address("provider")}",
-    "PROVIDER_TOKEN=provider-token",
-    "PREFERENCES_URL={peer_address("preferences")}",
-    "PREFERENCES_TOKEN=preferences-token",
-  ]
-  scenarios.run(main, autostart: false, settings: settings, scene)
-}
-
-fn is_suppressed(recipient: Str) -> Bool {
-  run = run_command("why {recipient}")
-  expect run.exit_code == 0
-  run.stdout.contains("is suppressed")
-}
-
-// Runs a command that has to succeed, and returns the server and the path of each page it asks for.
-fn feed_requests(command: Str) -> List<Text> {
-  since = checkpoint()
-  expect run_command(command).exit_code == 0
-  since.outgoing_calls("GET").map(call => "{call.peer} {call.text.words().list()[1]}")
-}
-
 // ## Pulling
 
 test "sync merges every page of both feeds" {
@@ -822,9 +669,6 @@ test "what was pulled before a feed failed is kept" {
     expect is_suppressed("ann@example.com")
   })
 }
-
-const may_be_behind =
-  "syncer: the list may be behind, until a sync has read both feeds to their ends\n"
 
 test "why and lift warn after a feed has failed, until a sync has read both" {
   with_services(() => {
@@ -1332,18 +1176,6 @@ test "a batch whose replies are lost is filtered afresh, and sent once" {
 
 // ## A batch's name
 
-// The bodies of the batches that have been posted since then.
-fn posts_since(since: scenarios.Checkpoint) -> List<Text> {
-  since.outgoing_calls("POST").map(call => call.body)
-}
-
-// Runs a sync, and returns how it ended and the bodies that it posted.
-fn sync_posts(options: Str = "") -> (CommandResult, List<Text>) {
-  since = checkpoint()
-  run = run_command("sync {options}")
-  (run, posts_since(since))
-}
-
 test "a batch that may have been sent keeps its name, even once sent/ is cleared" {
   with_services(() => {
     enqueue("jan.json", ["ann@example.com"])
@@ -1541,20 +1373,6 @@ test "whatever fails, a batch that the provider would drop isn't reported as sub
 
 // ## A batch that's in sent/ too
 
-// Runs a sync that has to succeed, print just these lines and post just these bodies.
-fn expect_sync(printed: [Str], posts: [Text], options: Str = "") {
-  (run, posted) = sync_posts(options)
-  expect run == CommandResult { stdout: lines(printed) } and posted == posts
-}
-
-fn held_line(name: Str, why: Str) -> Text { "syncer: {name} stays in the queue: {why}\n" }
-
-// Runs a sync that has to hold just this batch, with no call.
-fn expect_held(name: Str, why: Str) {
-  expect sync_posts() == (CommandResult { exit_code: 1, stderr: held_line(name, why) }, [])
-  expect is_queued(name)
-}
-
 const cannot_tell = "it matches the file in sent/, but tried/ has no record of whether it went out"
 
 test "a batch that needed no call is held if it's queued again once someone in it may get mail" {
@@ -1617,8 +1435,6 @@ type InSent = nothing | same_bytes | other_bytes
 type InTried = nothing | open | closed | other_hash | damaged
 type Ending = submitted | nobody_left | already_sent | held(why: Str)
 
-const name_was_used = "another batch with that name was already sent"
-const name_was_tried = "an earlier version may have been sent under that name"
 const record_is_damaged = "a file in tried/ is damaged: must be JSON, but is empty"
 
 table ending_of(in_sent: InSent, in_tried: InTried, listing: Listing) -> Ending {
@@ -2039,23 +1855,6 @@ test "whatever fails, a later run keeps the earlier runs' complaints and sign-up
 
 // ## Changing the queue during a run
 
-// Starts a sync, and returns while the provider is slow to confirm its first batch.
-fn start_sync_until_call() -> scenarios.HostProcess {
-  set_peer_behavior("provider", Behavior { path: "/batches", delay: 10s })
-  since = checkpoint()
-  process = start_command("sync")
-  wait_for(5s, () => not posts_since(since).is_empty())
-  process
-}
-
-// Runs a sync, and makes a change during its first batch's call.
-fn sync_during(change: fn()) -> CommandResult {
-  process = start_sync_until_call()
-  change()
-  exit_code = process.wait_for_exit(1m) else panic("the sync ends")
-  CommandResult { exit_code, stdout: process.stdout(), stderr: process.stderr() }
-}
-
 test "a batch that replaces one that's being sent is held, and sent/ has the one that went out" {
   with_services(() => {
     enqueue("1.json", ["cat@example.com"])
@@ -2124,13 +1923,6 @@ test "however and whenever a batch is edited, sent/ has just what went out, and 
 }
 
 // ## A model of many runs
-
-type Person = ann | bob | cat
-
-// With only two, drawn steps are often about the same one.
-type AnnOrBob = Person where it is not :cat
-
-fn Person.address(self) -> Text { "{@name}@example.com" }
 
 type People = List<AnnOrBob> where it.size <= 3
 type Feed = provider | preferences
