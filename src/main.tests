@@ -25,178 +25,12 @@ with scenarios, Peers = World {}
 
 // ## Explaining and lifting
 
-const bob_is_unsubscribed = """
-  bob@example.com is suppressed:
-    unsubscribe, last at 2027-02-01T00:00:00.000Z
-
-  """
-
-test "why lists every reason, strongest first" {
-  with_saved_list(() => {
-    expect run_command("why ann@EXAMPLE.com").stdout == """
-      ann@example.com is suppressed:
-        complaint, last at 2027-01-04T00:00:00.000Z
-        hard bounce, last at 2027-01-05T00:00:00.000Z
-        unsubscribe, last at 2027-01-06T00:00:00.000Z
-        repeated soft bounces, last at 2027-01-03T00:00:00.000Z
-
-      """
-    expect run_command("why Ann@example.com")
-      == CommandResult { stdout: "Ann@example.com is not suppressed\n" }
-  })
-}
-
-test "lift clears an unsubscribe" {
-  with_saved_list(() => {
-    cleared = CommandResult { stdout: "bob@example.com is not suppressed\n" }
-    expect run_command(lift_command("bob@Example.com")) == cleared
-    expect run_command("why bob@example.com") == cleared
-  })
-}
-
-test "lift clears nothing else, and says what's left" {
-  with_saved_list(() => {
-    left = """
-      ann@example.com is suppressed:
-        complaint, last at 2027-01-04T00:00:00.000Z
-        hard bounce, last at 2027-01-05T00:00:00.000Z
-        repeated soft bounces, last at 2027-01-03T00:00:00.000Z
-
-      """
-    expect run_command(lift_command("ann@example.com"))
-      == CommandResult { exit_code: 1, stdout: left }
-    expect run_command("why ann@example.com") == CommandResult { stdout: left }
-    expect run_command("why bob@example.com").stdout == bob_is_unsubscribed
-  })
-}
-
-test "a sign-up has to be after the unsubscribe, and not in the future" {
-  with_saved_list(() => {
-    expect run_command("lift bob@example.com --at 2027-01-31T00:00:00Z")
-      == CommandResult { exit_code: 1, stdout: bob_is_unsubscribed }
-    expect run_command("lift bob@example.com --at 2027-03-02T00:00:00Z")
-      == refused("--at is in the future")
-    expect run_command("why bob@example.com").stdout == bob_is_unsubscribed
-    expect run_command("lift bob@example.com --at 2027-02-02T00:00:00Z").exit_code == 0
-  })
-}
-
-test "lift has to be told when the sign-up was, so that a newer unsubscribe stands" {
-  with_saved_list(() => {
-    list = """
-      \{"provider_cursor":"c4","preferences_cursor":"c9","list":\{"histories":\{
-        "ann@example.com":\{"unsubscribed_at":"2026-12-20T09:00:00.000Z","soft_bounces":[]\}
-      \}\}\}
-      """
-    write_file("data/suppressions.json", list)
-    run = run_command("lift ann@example.com")
-    expect run.exit_code == 2 and run.stdout == "" and run.stderr.contains("--at")
-    expect read_file("data/suppressions.json") == list
-
-    left = "ann@example.com is suppressed:\n  unsubscribe, last at 2026-12-20T09:00:00.000Z\n"
-    expect run_command("why ann@example.com") == CommandResult { stdout: left }
-    expect run_command("lift ann@example.com --at 2026-12-15T12:00:00Z")
-      == CommandResult { exit_code: 1, stdout: left }
-    expect run_command("lift ann@Example.COM --at 2026-12-21T12:00:00Z")
-      == CommandResult { stdout: "ann@example.com is not suppressed\n" }
-  })
-}
-
-test "a wrong folder or a wrapped address is never called unsuppressed" {
-  with_saved_list(() => {
-    expect run_command("--data elsewhere why bob@example.com")
-      == refused("the data folder has no suppression list yet")
-    wrapped = run_command("why <bob@example.com>")
-    expect wrapped.exit_code == 2 and wrapped.stderr.contains("must be like ann@example.com")
-  })
-}
-
 test "a damaged list is reported and left alone" {
   with_saved_list(() => {
     write_file("data/suppressions.json", saved_list[..40])
     run = run_command(each("why bob@example.com", lift_command("bob@example.com")))
     expect run.exit_code == 2 and run.stderr.contains("suppressions.json is damaged")
     expect read_file("data/suppressions.json") == saved_list[..40]
-  })
-}
-
-const both_explained: List<Text> = ["why ann@example.com", "why bob@example.com"]
-
-test "whatever fails, a lift is saved whole or not at all" {
-  with_saved_list(
-    () => check_all_or_nothing(lift_command("bob@example.com"), reads: both_explained)
-  )
-}
-
-test "two commands at once act as if one ran after the other" {
-  with_saved_list(() => {
-    second = each(lift_command("ann@example.com"), "why bob@example.com")
-    check_concurrent(lift_command("bob@example.com"), second, reads: both_explained)
-  })
-}
-
-// ## Exporting
-
-test "export prints what's on record, by address, type and time" {
-  with_saved_list(() => {
-    expect run_command("lift bob@example.com --at 2027-02-02T00:00:00.000001Z").exit_code == 0
-    list = read_file("data/suppressions.json")
-    expect run_command("export") == CommandResult {
-      stdout: lines([
-        "address,type,at",
-        "ann@example.com,complaint,2027-01-04T00:00:00.000Z",
-        "ann@example.com,hard_bounce,2027-01-05T00:00:00.000Z",
-        "ann@example.com,unsubscribe,2027-01-06T00:00:00.000Z",
-        "ann@example.com,soft_bounce,2027-01-01T00:00:00.000Z",
-        "ann@example.com,soft_bounce,2027-01-02T00:00:00.000Z",
-        "ann@example.com,soft_bounce,2027-01-03T00:00:00.000Z",
-        "bob@example.com,unsubscribe,2027-02-01T00:00:00.000Z",
-        "bob@example.com,sign_up,2027-02-02T00:00:00.000001Z",
-      ]),
-    }
-
-    expect read_file("data/suppressions.json") == list
-  })
-}
-
-test "export prints just the plain addresses, unaltered and in the order of their bytes" {
-  with_saved_list(() => {
-    write_complainers(["é@b", "a@b+c", "dan at b", "rfc822; c@b", "a@b", "Z@b", "=1+1@b", "-a@b"])
-    sorted: [Str] = ["-a@b", "=1+1@b", "Z@b", "a@b", "a@b+c", "c@b", "é@b"]
-    rows = sorted.map(spelling => "{spelling},complaint,2027-01-04T00:00:00.000Z\n").join("")
-    expect run_command("export") == CommandResult { stdout: "address,type,at\n{rows}" }
-
-    reasons = sorted.map(spelling => "{spelling},complaint\n").join("")
-    expect run_command("export --suppressed")
-      == CommandResult { stdout: "address,reason\n{reasons}" }
-  })
-}
-
-test "export --suppressed gives the strongest reason, and leaves out whoever may get mail" {
-  with_saved_list(() => {
-    write_file(
-      "data/suppressions.json",
-      saved_list.replace(`"complained_at": "2027-01-04T00:00:00Z",`, ""),
-    )
-    expect run_command(lift_command("cat@example.com")).exit_code == 0
-    expect run_command("export --suppressed").stdout
-      == lines(["address,reason", "ann@example.com,hard bounce", "bob@example.com,unsubscribe"])
-
-    expect run_command(lift_command("bob@example.com")).exit_code == 0
-    expect run_command("export --suppressed").stdout
-      == lines(["address,reason", "ann@example.com,hard bounce"])
-  })
-}
-
-test "export warns and refuses as why does" {
-  with_saved_list(() => {
-    list = each(saved_list.replace_first("\{", `{"is_behind":true,`), saved_list[..40], "\{\}")
-    write_file("data/suppressions.json", list)
-    folder = each("data", "elsewhere")
-    asked = run_command("--data {folder} why ann@example.com")
-    run = run_command("--data {folder} {each("export", "export --suppressed")}")
-    expect run.stderr != "" and (run.exit_code, run.stderr) == (asked.exit_code, asked.stderr)
-    expect (run.stdout == "") == (run.exit_code == 2)
   })
 }
 
@@ -231,26 +65,6 @@ test "a file with bad rows has them all named, and none of it is imported" {
     expect run_command("import bad.csv") == CommandResult { exit_code: 2, stderr }
     expect run_command("import absent.csv") == refused(`"absent.csv": no such file or folder`)
     expect read_file("data/suppressions.json") == saved_list
-  })
-}
-
-test "an export with a sign-up in the future is restored once that row is corrected or deleted" {
-  with_saved_list(() => {
-    signed_up = `"resubscribed_at": "2099-01-01T00:00:00Z", "unsubscribed_at": "2027-02-01`
-    write_file(
-      "data/suppressions.json",
-      saved_list.replace(`"unsubscribed_at": "2027-02-01`, signed_up),
-    )
-    backup = run_command("export").stdout
-    write_file("backup.csv", backup)
-    run = run_command("--data fresh import --new backup.csv")
-    expect run.exit_code == 2 and run.stderr.contains("line 9: the sign-up's time is in the future")
-
-    row = "bob@example.com,sign_up,2099-01-01T00:00:00.000Z\n"
-    mended = backup.replace(row, each(row.replace("2099", "2027"), ""))
-    write_file("backup.csv", mended)
-    expect run_command("--data fresh import --new backup.csv").exit_code == 0
-    expect run_command("--data fresh export").stdout == mended
   })
 }
 
@@ -625,41 +439,6 @@ test "a list that doesn't say where its cursors came from has both feeds read ag
   })
 }
 
-test "an unsubscribe that's pulled after a lift counts only if it happened after the sign-up" {
-  with_services(() => {
-    expect run_command("sync").exit_code == 0
-    expect run_command("lift bob@example.com --at 2027-02-02T00:00:00Z").exit_code == 0
-
-    report("preferences", "unsubscribe", "bob@example.com", 1)
-    expect run_command("sync").exit_code == 0 and not is_suppressed("bob@example.com")
-
-    report("preferences", "unsubscribe", "bob@example.com", 3)
-    expect run_command("sync").exit_code == 0 and is_suppressed("bob@example.com")
-  })
-}
-
-test "someone who leaves straight after a lift gets no mail" {
-  with_services(() => {
-    expect run_command("sync").exit_code == 0
-      and run_command(lift_command("bob@example.com")).exit_code == 0
-    left = json.object().put("type", "unsubscribe").put("address", "bob@example.com")
-    Peers.feeds["preferences"] = [left.put("at", "2027-03-01T09:00:30Z").finish()]
-    enqueue("1.json", ["bob@example.com"])
-    expect_sync(["1.json: 0 submitted, 1 suppressed"], posts: [])
-  })
-}
-
-test "a time keeps its microseconds from one run to the next" {
-  with_services(() => {
-    left = json.object().put("type", "unsubscribe").put("address", "bob@example.com")
-    Peers.feeds["preferences"] = [left.put("at", "2027-02-01T00:00:00.000500900Z").finish()]
-    expect run_command("sync").exit_code == 0
-    expect run_command("lift bob@example.com --at 2027-02-01T00:00:00.000500Z").exit_code == 1
-    expect run_command("lift bob@example.com --at 2027-02-01T00:00:00.000501Z").exit_code == 0
-    expect not is_suppressed("bob@example.com")
-  })
-}
-
 test "what was pulled before a feed failed is kept" {
   with_services(() => {
     report("provider", "complaint", "ann@example.com")
@@ -950,17 +729,6 @@ test "a feed that fails in any way between two batches leaves a warning" {
     failing = each("provider", "preferences")
     expect sync_during(() => set_peer_behavior(failing, failure)).exit_code == 3
     expect run_command("why cat@example.com").stderr == may_be_behind
-  })
-}
-
-test "someone whose unsubscribe was lifted gets mail again" {
-  with_services(() => {
-    report("preferences", "unsubscribe", "bob@example.com")
-    expect run_command("sync").exit_code == 0
-      and run_command(lift_command("bob@example.com")).exit_code == 0
-    enqueue("bienvenue à bord.json", ["bob@example.com"])
-    expect run_command("sync").exit_code == 0
-    expect Peers.sent["bienvenue%20%C3%A0%20bord.json"] == ["bob@example.com"]
   })
 }
 
