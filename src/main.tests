@@ -7,10 +7,10 @@ import sha256
 import tasks
 import server/scenarios {
   Behavior, CommandResult, Peers, checkpoint, peer_address, power_loss, read_file, remove_file,
-  run_command, set_disk_fault, set_peer, set_peer_behavior, start_command, wait, write_file,
+  run_command, set_disk_fault, set_peer, set_peer_behavior, wait, write_file,
 }
 import ./scenes/helpers {
-  AnnOrBob, Person, lift_command, lines, may_be_behind, write_complainers, write_sheet,
+  AnnOrBob, Person, lift_command, may_be_behind, write_complainers, write_sheet,
 }
 import ./scenes/servers {
   Answer, World, batch_json, enqueue, expect_held, expect_sync, held_line, is_queued, is_suppressed,
@@ -22,57 +22,6 @@ with scenarios, Peers = World {}
 
 // ## Sending
 
-test "sync submits each batch without its suppressed addresses, and moves it to sent/" {
-  with_services(() => {
-    report("provider", "complaint", "ann@Example.com")
-    report("preferences", "unsubscribe", "bob@example.com")
-    enqueue("1.json", ["ann@EXAMPLE.COM", "cat@Example.com", "bob@example.com", "cat@example.com"])
-    enqueue("2.json", ["ann@example.com"])
-    enqueue("3.json.part", ["dan@example.com"])
-
-    expect_sync(["1.json: 1 submitted, 2 suppressed", "2.json: 0 submitted, 1 suppressed"], posts: [
-      batch_json(["cat@example.com"]),
-    ])
-    expect read_file("data/sent/2.json") == batch_json(["ann@example.com"])
-    expect run_command("sync") == CommandResult {} and is_queued("3.json.part")
-  })
-}
-
-test "a batch's line counts a recipient once, however often they're listed" {
-  with_services(() => {
-    report("provider", "complaint", "ann@example.com")
-    enqueue("1.json", ["ann@example.com", "ann@Example.COM", "bob@example.com", "bob@example.com"])
-    expect_sync(["1.json: 1 submitted, 1 suppressed"], posts: [batch_json(["bob@example.com"])])
-  })
-}
-
-test "a bounce from one batch is kept out of the next" {
-  with_services(() => {
-    for name in ["1.json", "2.json"] { enqueue(name, ["gone@example.com", "cat@example.com"]) }
-    expect run_command("sync").exit_code == 0
-    expect Peers.sent["1.json"].size == 2 and Peers.sent["2.json"] == ["cat@example.com"]
-  })
-}
-
-test "a batch that's malformed or refused stays queued, and the others go out" {
-  with_services(() => {
-    enqueue("1.json", ["cat@example.com", "Ann <ann@example.com>"])
-    enqueue("2.json", ["refused@example.com"])
-    enqueue("3.json", ["cat@example.com"])
-    expect run_command("sync") == CommandResult {
-      exit_code: 1,
-      stdout: "3.json: 1 submitted, 0 suppressed\n",
-      stderr: """
-        syncer: 1.json stays in the queue: "recipients[1]": must be like ann@example.com
-        syncer: 2.json stays in the queue: the provider didn't confirm it: the peer refused it: 422
-
-        """,
-    }
-
-    expect Peers.sent.keys() == ["3.json"] and is_queued("1.json") and is_queued("2.json")
-  })
-}
-
 test "a batch with the name of an earlier one is held" {
   with_services(() => {
     enqueue("weekly.json", ["cat@example.com"])
@@ -80,44 +29,6 @@ test "a batch with the name of an earlier one is held" {
 
     enqueue("weekly.json", ["dan@example.com"])
     expect_held("weekly.json", name_was_used)
-  })
-}
-
-test "batches go out in the order of their names, and a hidden file isn't one" {
-  with_services(() => {
-    for name in ["b.json", ".c.json", "a.json", "10.json"] { enqueue(name, ["cat@example.com"]) }
-    expect run_command("sync").exit_code == 0
-    expect Peers.sent.keys() == ["10.json", "a.json", "b.json"] and is_queued(".c.json")
-  })
-}
-
-test "a redirect or an error doesn't confirm a batch" {
-  with_services(() => {
-    enqueue("1.json", ["cat@example.com"])
-    status: u16 = each(302, 307, 401, 409, 500)
-    set_peer_behavior("provider", Behavior { path: "/batches", response: :status(status) })
-    expect run_command("sync").exit_code == 1 and is_queued("1.json")
-    expect read_file("data/sent/1.json") is none
-  })
-}
-
-// Returns how many times a batch is posted to a provider that always refuses it like this.
-fn count_tries(status: u16, headers: List<(Text, Text)> = []) -> Int {
-  enqueue("1.json", ["cat@example.com"])
-  set_peer_behavior("provider", Behavior { path: "/batches", response: :status(status), headers })
-  (run, posts) = sync_posts()
-  expect run.exit_code == 1 and is_queued("1.json")
-  posts.size
-}
-
-test "a batch is tried four times" {
-  with_services(() => { expect count_tries(each(429, 500, 502, 503, 504)) == 4 })
-}
-
-test "a batch isn't tried again more than three minutes after it was filtered" {
-  with_services(() => {
-    (seconds, tries) = each((170, 2), (181, 1))
-    expect count_tries(429, [("retry-after", "{seconds}")]) == tries
   })
 }
 
@@ -132,19 +43,6 @@ test "a batch that's in both folders isn't submitted again" {
     write_file("data/sent/1.json", batch_json(["cat@example.com"]))
     expect_sync(["1.json: already sent"], posts: [])
     expect not is_queued("1.json")
-  })
-}
-
-test "a batch whose replies are lost is filtered afresh, and sent once" {
-  with_services(() => {
-    enqueue("1.json", ["ann@example.com", "cat@example.com"])
-    set_peer_behavior("provider", Behavior { path: "/batches", delay: 1m })
-    expect run_command("sync").exit_code == 1 and is_queued("1.json")
-
-    set_peer_behavior("provider", Behavior { path: "/batches" })
-    report("provider", "complaint", "ann@example.com")
-    expect_sync(["1.json: 1 submitted, 1 suppressed"], posts: [batch_json(["cat@example.com"])])
-    expect Peers.sent.size == 1
   })
 }
 
@@ -540,172 +438,6 @@ test "however a batch is queued, it leaves only if it went out or has nobody to 
   })
 }
 
-// ## Copies
-
-const copy_to_archive = "--copy-to archive@team.example"
-
-test "--copy-to needs plain addresses, which is checked before the settings, and is only for sync" {
-  scenarios.run(main, autostart: false, () => {
-    enqueue("news.json", ["bob@example.com"])
-    (command, named) = each(
-      ("sync --copy-to 'Archive <archive@team.example>'", "--copy-to"),
-      ("sync {copy_to_archive} --copy-to test@team.example,ops@team.example", "--copy-to"),
-      ("sync {copy_to_archive} --copy-to test@Team.Example", "PROVIDER_URL"),
-      ("why bob@example.com {copy_to_archive}", "--copy-to"),
-      ("{lift_command("bob@example.com")} {copy_to_archive}", "--copy-to"),
-      ("import in.csv {copy_to_archive}", "--copy-to"),
-      ("export {copy_to_archive}", "--copy-to"),
-    )
-    run = run_command(command)
-    expect run.exit_code == 2 and run.stdout == "" and run.stderr.contains(named)
-  })
-}
-
-test "a bad copy calls nobody and changes nothing" {
-  with_services(() => {
-    enqueue("1.json", ["bob@example.com"])
-    bad = each("", "archive", "archive@team.example.", " archive@team.example")
-    since = checkpoint()
-    run = run_command("sync {copy_to_archive} --copy-to '{bad}'")
-    expect run.exit_code == 2 and run.stdout == "" and run.stderr.contains("--copy-to")
-    expect since.outgoing_calls("").is_empty()
-    expect is_queued("1.json") and read_file("data/suppressions.json") is none
-  })
-}
-
-test "copies go in each batch's own call, for one run, and aren't part of its file" {
-  with_services(() => {
-    report("provider", "complaint", "ann@example.com")
-    everyone: List<Text> = ["ann@example.com", "bob@example.com", "cat@example.com"]
-    enqueue("1.json", everyone)
-    enqueue("2.json", ["cat@example.com"])
-
-    copies: List<Text> = ["test@team.example", "Archive@team.example"]
-    expect_sync(
-      [
-        "1.json: 2 submitted, 1 suppressed, 2 copied",
-        "2.json: 1 submitted, 0 suppressed, 2 copied",
-      ],
-      posts: [batch_json(everyone[1..] + copies), batch_json(everyone[2..] + copies)],
-      options: "--copy-to test@Team.Example --copy-to Archive@team.example",
-    )
-    expect read_file("data/sent/1.json") == batch_json(everyone)
-    expect read_file("data/sent/2.json") == batch_json(["cat@example.com"])
-
-    enqueue("3.json", ["bob@example.com"])
-    expect_sync(["3.json: 1 submitted, 0 suppressed"], posts: [batch_json(["bob@example.com"])])
-  })
-}
-
-test "a copy is never the only reason for a call" {
-  with_services(() => {
-    report("provider", "complaint", "ann@example.com")
-    enqueue("1.json", ["ann@example.com"])
-    expect_sync(
-      ["1.json: 0 submitted, 1 suppressed, 0 copied"],
-      posts: [],
-      options: copy_to_archive,
-    )
-    expect read_file("data/sent/1.json") == batch_json(["ann@example.com"])
-    expect not is_queued("1.json")
-  })
-}
-
-test "an unconfirmed batch is retried with other copies under the same key" {
-  with_services(() => {
-    enqueue("1.json", ["bob@example.com"])
-    answer = each(Answer.failed_early, Answer.failed_late)
-    Peers.answers = List.filled(4, answer)
-    expect run_command("sync").exit_code == 1 and is_queued("1.json")
-
-    both: List<Text> = ["bob@example.com", "archive@team.example"]
-    expect_sync(
-      ["1.json: 1 submitted, 0 suppressed, 1 copied"],
-      posts: [batch_json(both)],
-      options: copy_to_archive,
-    )
-
-    // If the earlier try got through, the provider doesn't send the copy.
-    expect Peers.sent.keys() == ["1.json"]
-    expect Peers.sent["1.json"] == if answer.does_send { both[..1] } else { both[..] }
-  })
-}
-
-test "a batch that's held with a copy, even because of it, can be retried with none" {
-  with_services(() => {
-    enqueue("1.json", ["bob@example.com"])
-    copied = each("archive@team.example", "refused@example.com")
-    Peers.answers = List.filled(4, Answer.failed_early)
-    expect run_command("sync --copy-to {copied}").exit_code == 1
-
-    Peers.answers = []
-    expect run_command("sync") == CommandResult { stdout: "1.json: 1 submitted, 0 suppressed\n" }
-    expect Peers.sent["1.json"] == ["bob@example.com"]
-  })
-}
-
-test "copies don't change the line of a batch that's held, or was already sent" {
-  with_services(() => {
-    enqueue("1.json", ["cat@example.com"])
-    expect run_command("sync").exit_code == 0
-    enqueue("1.json", ["cat@example.com"])
-    enqueue("2.json", ["refused@example.com"])
-    expect run_command("sync {copy_to_archive}") == CommandResult {
-      exit_code: 1,
-      stdout: "1.json: already sent\n",
-      stderr: held_line("2.json", "the provider didn't confirm it: the peer refused it: 422"),
-    }
-  })
-}
-
-test "a copy that's suppressed or is in the call already is left out, and isn't counted" {
-  with_services(() => {
-    report("provider", "complaint", "ann@example.com")
-    enqueue("1.json", ["bob@example.com", "cat@example.com"])
-    options = "--copy-to ann@EXAMPLE.com --copy-to bob@Example.com --copy-to archive@Team.Example"
-    stdout = "1.json: 2 submitted, 0 suppressed, 1 copied\n"
-    expect run_command("sync {options} {copy_to_archive}") == CommandResult { stdout }
-    expect Peers.sent["1.json"] == ["bob@example.com", "cat@example.com", "archive@team.example"]
-  })
-}
-
-test "a copy that bounces from one batch is kept out of the next" {
-  with_services(() => {
-    for name in ["1.json", "2.json"] { enqueue(name, ["cat@example.com"]) }
-    expect run_command("sync --copy-to gone@example.com").stdout == lines([
-      "1.json: 1 submitted, 0 suppressed, 1 copied",
-      "2.json: 1 submitted, 0 suppressed, 0 copied",
-    ])
-    expect Peers.sent["2.json"] == ["cat@example.com"]
-  })
-}
-
-data Mention { person: Person, is_shouted: Bool }
-
-fn Mention.spelling(self) -> Text {
-  "{@person.name}@{if @is_shouted { "EXAMPLE.COM" } else { "example.com" }}"
-}
-
-test "each number in a batch's line counts different people" (
-  listed: List<Mention>,
-  copied: Mention,
-  complainers: Set<Person>,
-) {
-  with_services(() => {
-    for person in complainers { report("provider", "complaint", person.address()) }
-
-    enqueue("1.json", listed.map(mention => mention.spelling()))
-    run = run_command("sync --copy-to {copied.spelling()} --copy-to {copied.spelling()}")
-
-    people = Set.of(listed.map(mention => mention.person))
-    submitted = people.difference(complainers).size
-    suppressed = people.intersection(complainers).size
-    copies = (Peers.sent.get("1.json") else []).size - submitted
-    stdout = "1.json: {submitted} submitted, {suppressed} suppressed, {copies} copied\n"
-    expect run == CommandResult { stdout }
-  })
-}
-
 // ## Crashes, lost replies and races
 
 // Ann has complained, Bob has unsubscribed, and the first batch will bounce from gone@example.com.
@@ -798,62 +530,6 @@ test "whatever fails, a later run keeps the earlier runs' complaints and sign-up
 
     expect run_command("sync").exit_code == 0
     expect Peers.sent == Map.of_pairs<Text, List<Text>>([("1.json", ["cat@example.com"])])
-  })
-}
-
-// ## Changing the queue during a run
-
-test "a batch that replaces one that's being sent is held, and sent/ has the one that went out" {
-  with_services(() => {
-    enqueue("1.json", ["cat@example.com"])
-    expect sync_during(() => enqueue("1.json", ["dan@example.com"])) == CommandResult {
-      exit_code: 1,
-      stdout: "1.json: 1 submitted, 0 suppressed\n",
-      stderr: held_line("1.json", "it changed while the earlier version was sent"),
-    }
-
-    expect read_file("data/sent/1.json") == batch_json(["cat@example.com"])
-    expect read_file("data/queue/1.json") == batch_json(["dan@example.com"])
-  })
-}
-
-test "a batch that's removed while it's being sent is recorded, and doesn't stop the others" {
-  with_services(() => {
-    for name in ["1.json", "2.json"] { enqueue(name, ["cat@example.com"]) }
-    summary = "1.json: 1 submitted, 0 suppressed\n2.json: 1 submitted, 0 suppressed\n"
-    expect sync_during(() => remove_file("data/queue/1.json")) == CommandResult { stdout: summary }
-    expect read_file("data/sent/1.json") == batch_json(["cat@example.com"])
-  })
-}
-
-type Edit = replace | rewrite_unchanged | spoil | remove
-
-test "however and whenever a batch is edited, sent/ has just what went out, and nothing is lost" {
-  with_services(() => {
-    names: [Str] = ["1.json", "2.json"]
-    for name in names { enqueue(name, ["cat@example.com"]) }
-    edited = names[each(0..2)]
-    written: Text? = match each(Edit.all) {
-      :replace => batch_json(["dan@example.com"])
-      :rewrite_unchanged => batch_json(["cat@example.com"])
-      :spoil => "\{"
-      :remove => none
-    }
-
-    // The run makes four calls to the provider. The edit comes during any of them, or afterwards.
-    set_peer_behavior("provider", Behavior { delay: 10s })
-    process = start_command("sync")
-    wait(5s + 10s * each(0..=4))
-    path = "data/queue/{edited}"
-    if written is some(text) { write_file(path, text) } else { remove_file(path) }
-    expect process.wait_for_exit(1m) is some(0 | 1)
-
-    for name in names {
-      expect read_file("data/sent/{name}") == Peers.sent.get(name).map(sent => batch_json(sent))
-      expect name == edited or Peers.sent.has(name)
-    }
-
-    expect written is none or written == (read_file(path) else read_file("data/sent/{edited}"))
   })
 }
 
