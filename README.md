@@ -8,24 +8,53 @@ The reasons, strongest first, are a complaint, a hard bounce, an unsubscribe, an
 within 30 days. Each stops every batch, including account notices. Only an unsubscribe can be
 lifted.
 
+## Trying it
+
+Run this from the top of a fresh checkout. It needs `stet` and Python 3, and sends no mail.
+example/servers.py stands in for the provider, to which Ann has complained, and for the preference
+page, where Bob has unsubscribed.
+
+```sh
+stet build -o tmp/demo/syncer
+cd tmp/demo
+
+python3 ../../example/servers.py 8025 &
+sleep 1
+export PROVIDER_URL=http://127.0.0.1:8025/provider PROVIDER_TOKEN=demo
+export PREFERENCES_URL=http://127.0.0.1:8025/preferences PREFERENCES_TOKEN=demo
+
+mkdir -p data/queue
+cat > data/queue/january.json <<'END'
+{"from": "news@team.example", "subject": "January", "body": "Hello!",
+ "recipients": ["ann@Example.com", "bob@example.com", "cat@example.com"]}
+END
+
+./syncer sync
+./syncer why ann@example.com
+./syncer lift bob@example.com --at 2026-12-01T12:00:00Z
+./syncer import ../../example/old.csv
+./syncer export --suppressed
+kill $!
+```
+
+After the build's own lines, it prints this. To start over, remove tmp/demo.
+
+```text
+(the provider would now mail cat@example.com)
+january.json: 1 submitted, 2 suppressed
+ann@example.com is suppressed:
+  complaint, last at 2026-11-02T09:00:00.000Z
+bob@example.com is not suppressed
+../../example/old.csv: 2 read, 2 newly suppressed, 0 no longer suppressed
+address,reason
+ann@example.com,complaint
+dan@example.com,hard bounce
+eve@example.com,unsubscribe
+```
+
 ## Running it
 
-Build it with `stet release -o out/syncer`, and ship the whole of out/. Then:
-
-    export PROVIDER_URL=https://mail.example/v1 PROVIDER_TOKEN=…
-    export PREFERENCES_URL=https://team.example/preferences PREFERENCES_TOKEN=…
-
-    mkdir -p data/queue
-    cat > data/queue/2027-01-news.json <<'END'
-    {"from": "news@team.example", "subject": "January", "body": "Hello!",
-     "recipients": ["ann@Example.com", "bob@example.com"]}
-    END
-
-    out/syncer sync                  # 2027-01-news.json: 1 submitted, 1 suppressed
-    out/syncer why ann@example.com   # lists each reason, strongest first
-    out/syncer lift ann@example.com --at 2027-01-05T12:00:00Z
-    out/syncer import old.csv        # old.csv: 10 read, 4 newly suppressed, 0 no longer suppressed
-    out/syncer export > backup.csv
+Build it with `stet release -o out/syncer`, and ship the whole of out/.
 
 - `sync` pulls both feeds before each batch, and moves each finished batch to data/sent/. It's safe
   to run again after any failure. Give every batch a name that has never been used. Each number in
