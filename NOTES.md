@@ -34,10 +34,8 @@
   wins a tie. So one that a feed dates in the future can't be lifted until then.
 - `lift` records a sign-up even if the address isn't unsubscribed, and no command undoes it.
 - Soft bounces for one address at the same instant are kept as one.
-- A page with an unknown event type or a missing field stops the run, since it may hide a complaint.
-  The pages before it are kept.
-- Any change to a URL's text, even its query or a final slash, makes it another URL. A new token
-  doesn't. A feed's old position is kept until the new URL has given one.
+- Any change to a URL's text, even its query or a final slash, makes it another URL. A feed's old
+  position is kept until the new URL has given one.
 - `sync`, `lift` and `import` wait for each other, even in a dry run. `why` and `export` don't wait.
 - Only `sync` pulls. `why`, `lift` and `export` refuse a folder that has no list. Every command
   refuses a damaged one, even with `--rebuild` or `--new`. A file that's valid JSON but has no list
@@ -46,8 +44,8 @@
 ### Batches
 - Batches go out in the order of their names. Only files that end in .json and don't start with a dot
   count, so write a batch under another name and then rename it.
-- A recipient has to be a plain address, with no name, spaces, quotes, brackets or invisible
-  characters. A batch with any other, or with an unknown field, is malformed.
+- A plain address has no name, spaces, quotes, brackets or invisible characters. A batch with any
+  other recipient, or with an unknown field, is malformed.
 - Recipients are submitted in normalized form.
 - An address that's both a batch's own recipient and a copy keeps its place and is counted as the
   batch's own. One that's given twice as a copy keeps its first place.
