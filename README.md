@@ -260,7 +260,7 @@ of src/main.stet, and hold for every command.
 The proofs are about one run, and end at the calls that read and write a file or make a request. They
 take the servers' word that a feed has no more, and that a batch was accepted. They count an event
 only for a recipient with the same normalized address. They don't say that a run finishes, or that a
-good batch is never held, and they don't lift any of the limits above.
+good batch is never held. The limits above still apply.
 
 ### Each batch that's submitted
 - Both feeds have been read to their ends first, and again since the run's previous batch. No page
