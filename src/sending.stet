@@ -36,13 +36,6 @@ const cannot_tell: LogLine =
 fn decide(folder: Path, name: Str, list: Suppressions) -> Fate {
   claim never uses files except [files.read]
 
-  // Without this, main's rule about what may leave the queue is slow to prove.
-  claim if succeeds and result is :drop_as_sent(contents) {
-    last records.load(_, recorded_name) returned some(record)
-      and recorded_name == name
-      and record.sha256 == records.open_for(contents).sha256
-  }
-
   match take queue.standing(folder, name) {
     :new => {
       earlier = records.load(folder, name)
